@@ -1,0 +1,143 @@
+// Coordinates, as decimal text and as whole numbers of precision steps.
+//
+// This is the only place where anything is rounded. It works on the digits as they were written,
+// since a float would add an error of its own before the rounding.
+part proofs/degrees
+
+// How many decimal places of a degree are kept. With more than 16, the distance from one side of
+// the map to the other wouldn't fit in 64 bits.
+pub type Precision = Int where 0 <= it <= 16
+
+// A coordinate, counted in precision steps. The range is 180 degrees at the finest precision.
+pub type Steps = Int where -1_800_000_000_000_000_000 <= it <= 1_800_000_000_000_000_000
+
+pub table Axis | max_degrees: Int {
+  latitude     | 90
+  longitude    | 180
+}
+
+pub type Problem = not_a_number | out_of_range
+
+// Returns whether a coordinate is on the map.
+pub fn is_in_range(steps: Int, axis: Axis, precision: Precision) -> Bool {
+  limit = axis.max_degrees * power_of_ten(precision)
+  -limit <= steps <= limit
+}
+
+// Reads a number of degrees, such as -33.8568, and rounds it to the nearest step. A tie goes away
+// from zero.
+pub fn parse(text: [u8], axis: Axis, precision: Precision) -> Steps fails Problem {
+  // It accepts just the decimal numbers that are on the map before they're rounded.
+  claim succeeds == (is_decimal(text) and magnitude(text) <= axis.max_degrees * denominator(text))
+  claim if succeeds { is_in_range(result, axis, precision) }
+  claim if succeeds {
+    2 * error(result, text, precision).abs() <= denominator(text)
+  }
+
+  is_negative = text.starts_with("-")
+  unsigned = if is_negative or text.starts_with("+") { text[1..] } else { text }
+  (whole, after_point) = unsigned.cut('.')
+  fraction = after_point else "0".bytes
+  if not (is_digits(whole) and is_digits(fraction)) { fail :not_a_number }
+
+  prove whole == whole_part(text) and fraction == fraction_part(text)
+  proof digits_are_bounded(fraction)
+  proof only_zeros_make_zero(fraction)
+  degrees = whole.parse_digits_max(10, axis.max_degrees) else fail :out_of_range
+  if degrees == axis.max_degrees and fraction.any(digit => digit != '0') { fail :out_of_range }
+
+  steps = degrees * power_of_ten(precision) + round_fraction(fraction, precision)
+  if is_negative { -steps } else { steps }
+}
+
+fn is_digits(text: [u8]) -> Bool {
+  claim result == (text.size > 0 and all_digits(text))
+
+  text.size > 0 and text.all(byte => byte.is_digit())
+}
+
+// Returns the number of steps that's nearest to the fraction with these digits.
+fn round_fraction(digits: [u8], precision: Precision) -> Int {
+  proved require digits.size > 0 and all_digits(digits)
+
+  claim 0 <= result <= ten_to(precision)
+  claim 2 * (result * ten_to(digits.size) - value(digits) * ten_to(precision)).abs()
+    <= ten_to(digits.size)
+
+  if digits.size <= precision {
+    proof digits_are_bounded(digits)
+    proof power_of_sum(10, digits.size, precision - digits.size)
+    return number_of(digits) * power_of_ten(precision - digits.size)
+  }
+
+  kept = digits[..precision]
+  dropped = digits[precision..]
+  proof digits_split(digits, precision)
+  proof digits_are_bounded(kept)
+  proof digits_are_bounded(dropped)
+  proof first_digit_decides_half(dropped)
+  proof power_of_sum(10, kept.size, dropped.size)
+  number_of(kept) + if dropped[0] >= '5' { 1 } else { 0 }
+}
+
+// Returns the number that a few digits spell, which is 0 if there are none.
+fn number_of(digits: [u8]) -> Int {
+  proved require digits.size <= 16 and all_digits(digits)
+
+  claim result == value(digits)
+
+  proof digits_are_bounded(digits)
+  proof power_grows_with_exponent(10, digits.size, 16)
+  if digits.is_empty() {
+    0
+  } else {
+    digits.parse_digits(10) else panic("16 digits fit in an Int")
+  }
+}
+
+fn power_of_ten(places: Precision) -> Int {
+  claim result == ten_to(places)
+  claim 1 <= result <= 10_000_000_000_000_000
+
+  proof power_grows_with_exponent(10, places, 16)
+  Int(10).pow(places)
+}
+
+// ## What a text means
+// A decimal text stands for exactly `numerator(text) / denominator(text)` degrees.
+
+spec fn ten_to(places: Int) -> Int { Int(10).power(places) }
+spec fn value(digits: [u8]) -> Int { value_of_digits(digits, 10) }
+
+spec fn all_digits(text: [u8]) -> Bool {
+  every byte in text { '0' <= byte <= '9' }
+}
+
+spec fn without_sign(text: [u8]) -> [u8] {
+  if text.size > 0 and (text[0] == '-' or text[0] == '+') { text[1..] } else { text }
+}
+
+spec fn whole_part(text: [u8]) -> [u8] { without_sign(text).cut('.').0 }
+spec fn fraction_part(text: [u8]) -> [u8] { without_sign(text).cut('.').1 else ['0'] }
+
+spec fn is_decimal(text: [u8]) -> Bool {
+  whole_part(text).size > 0
+    and all_digits(whole_part(text))
+    and fraction_part(text).size > 0
+    and all_digits(fraction_part(text))
+}
+
+spec fn denominator(text: [u8]) -> Int { ten_to(fraction_part(text).size) }
+
+spec fn magnitude(text: [u8]) -> Int {
+  value(whole_part(text)) * denominator(text) + value(fraction_part(text))
+}
+
+spec fn numerator(text: [u8]) -> Int {
+  if text.size > 0 and text[0] == '-' { -magnitude(text) } else { magnitude(text) }
+}
+
+// How many steps a coordinate is from the text's exact value, times the text's denominator.
+spec fn error(steps: Int, text: [u8], precision: Int) -> Int {
+  steps * denominator(text) - numerator(text) * ten_to(precision)
+}
