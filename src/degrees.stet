@@ -50,6 +50,33 @@ pub fn parse(text: [u8], axis: Axis, precision: Precision) -> Steps fails Proble
   if is_negative { -steps } else { steps }
 }
 
+// Writes a coordinate in degrees, with as many decimal places as its precision.
+pub fn format(steps: Steps, precision: Precision) -> Text {
+  claim is_decimal(result) and error(steps, result, precision) == 0
+
+  scale = power_of_ten(precision)
+  sign = if steps < 0 { "-" } else { "" }
+  whole = "{steps.abs() / scale}"
+  proof number_reads_back(steps.abs() / scale, 0)
+  if precision == 0 {
+    proof parts_of_text(sign, whole, [])
+    return sign + whole
+  }
+
+  fraction = (steps.abs() % scale).zero_pad(precision)
+  proof number_reads_back(steps.abs() % scale, precision)
+  proof decimal_fits(steps.abs() % scale, precision)
+  proof parts_of_text(sign, whole, fraction)
+  "{sign}{whole}.{fraction}"
+}
+
+// A coordinate that's written out reads back as the same number of steps.
+pub proof fn reads_back(steps: Steps, axis: Axis, precision: Precision) {
+  require is_in_range(steps, axis, precision)
+
+  claim parse(format(steps, precision), axis, precision) == steps
+}
+
 fn is_digits(text: [u8]) -> Bool {
   claim result == (text.size > 0 and all_digits(text))
 

@@ -28,3 +28,11 @@ test "only a plain decimal is a number" {
   text = each("", "-", ".", ".5", "5.", "1.2.3", "1,5", "--1", "1e-5", "NaN", "52N", " 1", "1.-5")
   expect parse(text, :latitude, 5) fails :not_a_number
 }
+
+test "a coordinate is written with all of its places" {
+  expect format(5_252_000, 5) == "52.52000"
+  expect format(-5, 5) == "-0.00005"
+  expect format(0, 2) == "0.00"
+  expect format(-74, 0) == "-74"
+  expect format(-1_800_000_000_000_000_000, 16) == "-180.0000000000000000"
+}

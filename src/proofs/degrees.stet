@@ -32,3 +32,19 @@ proof fn first_digit_decides_half(digits: [u8]) {
 
   if digits.size > 1 { first_digit_decides_half(digits[..digits.size - 1]) }
 }
+
+proof fn decimal_fits(n: Int, places: Int) {
+  require places >= 1, 0 <= n < ten_to(places)
+
+  claim decimal(n).size <= places
+
+  if n >= 10 { decimal_fits(n / 10, places - 1) }
+}
+
+proof fn parts_of_text(sign: [u8], whole: [u8], fraction: [u8]) {
+  require sign == "" or sign == "-", whole.size > 0, all_digits(whole)
+
+  claim whole_part(sign + whole) == whole and fraction_part(sign + whole) == ['0']
+  claim whole_part(sign + whole + ['.'] + fraction) == whole
+  claim fraction_part(sign + whole + ['.'] + fraction) == fraction
+}
