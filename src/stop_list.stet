@@ -1,0 +1,99 @@
+// The text layout: CSV with a header, and then a line for each stop.
+//
+// The header is required, so that swapped columns and an input that never arrived are noticed.
+import csv
+import ./degrees { Axis, Precision, Steps }
+import ./route { Label, Route, Stop }
+
+const header: List<Text> = ["label", "latitude", "longitude"]
+
+pub data Mistake { line: Int, problem: Problem }
+
+pub type Problem =
+  | not_utf8
+  | bad_csv(csv.ErrorKind)
+  | no_header
+  | wrong_cell_count(Int)
+  | bad_label
+  | bad_coordinate(Axis, degrees.Problem)
+
+// Reads a whole list, or fails at its first mistake. Each stop is rounded from its own text, so its
+// error doesn't depend on any other stop's.
+pub fn parse(input: [u8], precision: Precision) -> Route fails Mistake {
+  text = input.utf8() else fail Mistake { line: first_invalid_line(input), problem: :not_utf8 }
+  var rows = csv.reader(text, ',')
+  if not (next_row(edit rows) and rows.row.map(name => name.trim().lower_ascii()) == header) {
+    fail Mistake { line: rows.line, problem: :no_header }
+  }
+
+  var stops = List<Stop>()
+  while next_row(edit rows) {
+    stop = parse_stop(rows.row, precision) catch problem {
+      fail Mistake { line: rows.line, problem }
+    }
+
+    stops.push(stop)
+  }
+
+  Route { precision, stops }
+}
+
+pub fn format(route: Route) -> Text {
+  var text = ""
+  csv.add_exact_row(edit text, header, ',', :lf)
+  for stop in route.stops {
+    latitude = degrees.format(stop.latitude, route.precision)
+    longitude = degrees.format(stop.longitude, route.precision)
+    csv.add_exact_row(edit text, [stop.label, latitude, longitude], ',', :lf)
+  }
+
+  text
+}
+
+fn next_row(edit rows: csv.Reader) -> Bool fails Mistake {
+  rows.next() catch e { fail Mistake { line: e.line, problem: :bad_csv(e.kind) } }
+}
+
+fn parse_stop(cells: [Text], precision: Precision) -> Stop fails Problem {
+  claim if succeeds { result.is_on_map(precision) }
+
+  [label, latitude, longitude] = cells else fail :wrong_cell_count(cells.size)
+  Stop {
+    label: Label.of(label) else fail :bad_label,
+    latitude: parse_coordinate(latitude, :latitude, precision),
+    longitude: parse_coordinate(longitude, :longitude, precision),
+  }
+}
+
+fn parse_coordinate(cell: Str, axis: Axis, precision: Precision) -> Steps fails Problem {
+  degrees.parse(cell.trim(), axis, precision) catch problem { fail :bad_coordinate(axis, problem) }
+}
+
+// Returns the number of the first line that isn't UTF-8.
+fn first_invalid_line(input: [u8]) -> Int {
+  var number = 1
+  for line in input.split('\n') {
+    if line.utf8() is none { break }
+    number += 1
+  }
+
+  number
+}
+
+Mistake is Shown {
+  fn text(self) -> Text { "line {@line}: {@problem.message()}" }
+}
+
+fn Problem.message(self) -> Text {
+  match self {
+    :not_utf8 => "the text isn't UTF-8"
+    :bad_csv(kind) => "{kind.message()}"
+    :no_header => "the list has to start with the header {header.join(",")}"
+    :wrong_cell_count(count) => "expected 3 cells ({header.join(",")}), but found {count}"
+    :bad_label => "the label has a line break or another control character"
+    :bad_coordinate(axis, :not_a_number) =>
+      "the {axis.name} isn't a decimal number, such as -12.345"
+    :bad_coordinate(axis, :out_of_range) =>
+      "the {axis.name} isn't from -{axis.max_degrees} to {axis.max_degrees}"
+  }
+}
