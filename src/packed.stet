@@ -48,6 +48,42 @@ pub proof fn packs_again(file: [u8]) {
   claim if decode(file) returns route { encode(route) == file }
 }
 
+// No part of a packed file passes for a route.
+pub proof fn cut_file_is_refused(route: Route, size: Size) {
+  claim if size < encode(route).size { decode(encode(route)[..size]) fails _ }
+
+  if size < encode(route).size { envelope.size_is_checked(encode(route), size) }
+}
+
+// A packed file isn't accepted with one byte changed, or with more bytes after it.
+pub proof fn damaged_file_is_refused(route: Route, damaged: [u8], at: Size, byte: u8) {
+  require damaged != encode(route)
+
+  claim if at < encode(route).size and damaged == encode(route).with_item_at(at, byte) {
+    decode(damaged) fails _
+  }
+
+  claim if damaged.starts_with(encode(route)) { decode(damaged) fails _ }
+
+  file = encode(route)
+  if at < file.size and damaged == file.with_item_at(at, byte) {
+    envelope.each_byte_is_checked(file, damaged, at, byte)
+  }
+
+  if damaged.starts_with(file) { envelope.size_is_checked(damaged, file.size) }
+}
+
+// A smaller change never takes more bytes, and one of up to 63 steps takes a single byte.
+pub proof fn smaller_change_is_no_longer(previous: Steps, near: Steps, far: Steps) {
+  claim if (near - previous).abs() < (far - previous).abs() {
+    change_bytes(previous, near).size <= change_bytes(previous, far).size
+  }
+
+  claim if (near - previous).abs() <= 63 { change_bytes(previous, near).size == 1 }
+
+  smaller_number_is_no_longer(zigzag(near - previous), zigzag(far - previous))
+}
+
 // ## The route
 
 spec fn route_bytes(route: Route) -> List<u8> { [u8(route.precision)] + stops_bytes(route.stops) }

@@ -50,3 +50,29 @@ table BadBody           | bytes: [u8] {
 test "a good envelope around a bad body is refused" {
   expect decode(envelope.seal(each(BadBody.all).bytes)) fails :damaged
 }
+
+// The proofs stop at one damaged byte. A noisy link tends to damage several in a row.
+test "a burst of damage is refused" (sketches: List<Sketch>, position: u16, burst: u32) {
+  var file = encode(route_of(sketches, 5))
+  start = Int(position) % (file.size - 3)
+  for i, flips in burst.le_bytes() { file[start + i] ^= flips }
+  if burst != 0 { expect decode(file) fails _ }
+}
+
+test "a file that has lost bytes from its middle is refused" (
+  sketches: List<Sketch>,
+  position: u16,
+) {
+  file = encode(route_of(sketches, 5))
+  start = Int(position) % file.size
+  for end in start + 1..=file.size { expect decode(concat([file[..start], file[end..]])) fails _ }
+}
+
+test "a stop's size grows with its distance from the one before, and not from 0, 0" {
+  first = Sketch { label: [], north: 5_252_000, east: 1_340_000 }
+  alone = encode(route_of([first], 5)).size
+  for (steps, size) in [(0, 1), (63, 1), (-64, 1), (64, 2), (8191, 2), (8192, 3), (-1_048_577, 4)] {
+    second = Sketch { ..first, north: first.north + steps, east: first.east + steps }
+    expect encode(route_of([first, second], 5)).size == alone + 1 + 2 * size
+  }
+}
