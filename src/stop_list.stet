@@ -80,7 +80,7 @@ fn first_invalid_line(input: [u8]) -> Int {
   number
 }
 
-Mistake is Shown {
+pub Mistake is Shown {
   fn text(self) -> Text { "line {@line}: {@problem.message()}" }
 }
 
