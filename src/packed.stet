@@ -8,6 +8,8 @@
 //
 // Each part has a spec function that gives its bytes. Its writer claims to append those, and its
 // reader claims to accept those and nothing else.
+must not panic
+
 import cursor { Cursor }
 import leb128
 import ./degrees { Precision, Steps }
