@@ -15,3 +15,19 @@
 4. A file that's cut short or damaged is refused, and I'm never given a part of its route.
 5. A stop that's closer to the one before never takes more bytes.
 6. A run that fails leaves my files as they were.
+
+## Other rules
+- A coordinate that's halfway between two steps goes away from zero, and zero has no minus sign.
+- A coordinate's range is checked before it's rounded, so a latitude of 90.000001 is always refused.
+- Longitudes 180 and -180 stay distinct, and crossing between them is stored as one large change.
+- A list may have CR LF line endings, a byte-order mark, empty lines, capitals in its header, and
+  spaces around a coordinate or a column's name. Spaces in a label are kept.
+- A label may be empty or repeated. A header alone is a route with no stops, but an empty input is
+  refused.
+- A list has no checksum, so `pack` can't tell if one was cut short and still reads as a list.
+- A refused list is reported by the line number of its first mistake. Text that isn't UTF-8 is
+  reported ahead of any other mistake.
+- `pack` doesn't take its precision from an unpacked list. It's 5 unless `--precision` is given.
+- `-o` can't name the same file as the FILE operand, and otherwise replaces a file without asking.
+- `pack` won't write to standard output if that's a terminal.
+- A route is held in memory whole, and has no limit on its size.
