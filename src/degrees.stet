@@ -101,7 +101,6 @@ fn round_fraction(digits: [u8], precision: Precision) -> Int {
   dropped = digits[precision..]
   proof digits_split(digits, precision)
   proof digits_are_bounded(kept)
-  proof digits_are_bounded(dropped)
   proof first_digit_decides_half(dropped)
   proof power_of_sum(10, kept.size, dropped.size)
   number_of(kept) + if dropped[0] >= '5' { 1 } else { 0 }
@@ -113,8 +112,6 @@ fn number_of(digits: [u8]) -> Int {
 
   claim result == value(digits)
 
-  proof digits_are_bounded(digits)
-  proof power_grows_with_exponent(10, digits.size, 16)
   if digits.is_empty() {
     0
   } else {
@@ -126,7 +123,6 @@ fn power_of_ten(places: Precision) -> Int {
   claim result == ten_to(places)
   claim 1 <= result <= 10_000_000_000_000_000
 
-  proof power_grows_with_exponent(10, places, 16)
   Int(10).pow(places)
 }
 

@@ -82,9 +82,6 @@ pub proof fn each_byte_is_checked(file: [u8], other: [u8], at: Int, byte: u8) {
 
   claim not (open(file) succeeds and open(other) succeeds)
 
-  end = file.size - 4
-  if at < end {
-    crc.crc32c_shows_change(0, file[..end], at, byte)
-    prove other[..end] == file[..end].with_item_at(at, byte)
-  }
+  end = file.size - checksum_size
+  if at < end { crc.crc32c_shows_change(0, file[..end], at, byte) }
 }

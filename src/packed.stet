@@ -82,8 +82,6 @@ pub proof fn smaller_change_is_no_longer(previous: Steps, near: Steps, far: Step
   }
 
   claim if (near - previous).abs() <= 63 { change_bytes(previous, near).size == 1 }
-
-  smaller_number_is_no_longer(zigzag(near - previous), zigzag(far - previous))
 }
 
 // ## The route
@@ -106,7 +104,6 @@ fn read_route(body: [u8]) -> Route fails Problem {
   var input = cursor.new(body[1..]), stops = List<Stop>()
   while not input.is_at_end() {
     invariant body[1..] == stops_bytes(stops) + input.rest
-    invariant every stop in stops { stop.is_on_map(precision) }
     invariant every route: Route {
       if body == route_bytes(route) { stops.is_prefix_of(route.stops) }
     }
@@ -213,12 +210,6 @@ fn read_change(edit input: Cursor, previous: Steps) -> Steps fails Problem {
 
   number = read_number(edit input)
   proof from_zigzag_is_exact(number)
-  prove every next: Steps {
-    if (old input.rest).starts_with(change_bytes(previous, next)) {
-      number == u64(zigzag(next - previous))
-    }
-  }
-
   change = leb128.from_zigzag(number)
   Steps.of(previous.checked_add(change) else fail :damaged) else fail :damaged
 }

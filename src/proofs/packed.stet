@@ -24,11 +24,3 @@ proof fn next_stop_follows(stops: [Stop], done: [Stop], rest: [u8]) {
 proof fn from_zigzag_is_exact(number: u64) {
   claim zigzag(leb128.from_zigzag(number)) == Int(number)
 }
-
-proof fn smaller_number_is_no_longer(a: Int, b: Int) {
-  require 0 <= a, 0 <= b
-
-  claim if a <= b { leb128.encoding(a).size <= leb128.encoding(b).size }
-
-  if a >= 128 { smaller_number_is_no_longer(a / 128, b / 128) }
-}

@@ -32,6 +32,8 @@ proof fn shortest_is_encoding(bytes: [u8]) {
   claim leb128.encoding(Int(leb128.first(bytes))) == bytes[..leb128.end(bytes, 0)]
 
   if leb128.end(bytes, 0) > 1 { tail_is_encoding(bytes, 0) }
+
+  // The bytes are the encoding of some number, so that's the number that the library reads.
   leb128.reads_back(bytes, u64(number_from(bytes, 0)))
 }
 
@@ -48,6 +50,5 @@ proof fn encoding_is_shortest(bytes: [u8], number: u64) {
 
   claim is_shortest(bytes) and leb128.first(bytes) == number
 
-  leb128.reads_back(bytes, number)
   if number > 0 { has_no_padding(Int(number)) }
 }
