@@ -13,7 +13,7 @@
    whole list is refused.
 3. If I unpack a file and pack it again at the same precision, I get the same bytes.
 4. A file that's cut short or damaged is refused, and I'm never given a part of its route.
-5. A stop that's closer to the one before never takes more bytes.
+5. A smaller change in latitude or longitude never takes more bytes than a larger one.
 6. A run that fails leaves my files as they were.
 
 ## Other rules

@@ -63,6 +63,7 @@ of steps, so adding them up is exact, and no error can build up.
 ## What's only tested
 - Reading and writing the CSV around the labels and coordinates. So the whole trip, from list to file
   to list and back to the same bytes, is tested, at every precision and on up to 250,000 stops.
+- That the edges of the map are at 90 and 180 degrees.
 - Wider damage, such as bursts and lost bytes. Random damage has about one chance in four billion of
   getting past the checksum.
 - An output file is replaced whole or not at all, even after a kill, a power cut or a failing disk.
