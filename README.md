@@ -67,3 +67,5 @@ of steps, so adding them up is exact, and no error can build up.
 - Wider damage, such as bursts and lost bytes. Random damage has about one chance in four billion of
   getting past the checksum.
 - An output file is replaced whole or not at all, even after a kill, a power cut or a failing disk.
+- Output that fails partway, as on a full disk, gives exit code 3. If the reader of a pipe leaves
+  early, SIGPIPE ends the tool, which a shell reports as 141.
