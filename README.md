@@ -51,8 +51,9 @@ Each stop is rounded first, by itself, and the differences are taken afterward. 
 of steps, so adding them up is exact, and no error can build up.
 
 ## What's proved
-- A coordinate is accepted just when it's a decimal number on the map, and is rounded to within half
-  a step of its exact value. The text that's written for it is exact, and reads back the same.
+- A coordinate is accepted just when it's a decimal number within 90 degrees for a latitude, or 180
+  for a longitude, and is rounded to within half a step of its exact value. The text that's written
+  for it is exact, and reads back the same.
 - A rounded route of any length comes back from its packed file exactly, with its labels and order.
 - Encoding the route from any accepted file gives that file's bytes again.
 - A packed file is refused if it's cut anywhere, has bytes added at its end, or has any one byte
@@ -63,7 +64,6 @@ of steps, so adding them up is exact, and no error can build up.
 ## What's only tested
 - Reading and writing the CSV around the labels and coordinates. So the whole trip, from list to file
   to list and back to the same bytes, is tested, at every precision and on up to 250,000 stops.
-- That the edges of the map are at 90 and 180 degrees.
 - Wider damage, such as bursts and lost bytes. Random damage has about one chance in four billion of
   getting past the checksum.
 - An output file is replaced whole or not at all, even after a kill, a power cut or a failing disk.

@@ -20,6 +20,8 @@ pub type Problem = not_a_number | out_of_range
 
 // Returns whether a coordinate is on the map.
 pub fn is_in_range(steps: Int, axis: Axis, precision: Precision) -> Bool {
+  claim result == (steps.abs() <= edge_of_map(axis) * ten_to(precision))
+
   limit = axis.max_degrees * power_of_ten(precision)
   -limit <= steps <= limit
 }
@@ -28,11 +30,9 @@ pub fn is_in_range(steps: Int, axis: Axis, precision: Precision) -> Bool {
 // from zero.
 pub fn parse(text: [u8], axis: Axis, precision: Precision) -> Steps fails Problem {
   // It accepts just the decimal numbers that are on the map before they're rounded.
-  claim succeeds == (is_decimal(text) and magnitude(text) <= axis.max_degrees * denominator(text))
+  claim succeeds == is_coordinate(text, axis)
   claim if succeeds { is_in_range(result, axis, precision) }
-  claim if succeeds {
-    2 * error(result, text, precision).abs() <= denominator(text)
-  }
+  claim if succeeds { is_within_half_a_step(result, text, precision) }
 
   is_negative = text.starts_with("-")
   unsigned = if is_negative or text.starts_with("+") { text[1..] } else { text }
@@ -52,7 +52,7 @@ pub fn parse(text: [u8], axis: Axis, precision: Precision) -> Steps fails Proble
 
 // Writes a coordinate in degrees, with as many decimal places as its precision.
 pub fn format(steps: Steps, precision: Precision) -> Text {
-  claim is_decimal(result) and error(steps, result, precision) == 0
+  claim is_exactly(steps, result, precision)
 
   scale = power_of_ten(precision)
   sign = if steps < 0 { "-" } else { "" }
@@ -128,6 +128,26 @@ fn power_of_ten(places: Precision) -> Int {
 
 // ## What a text means
 // A decimal text stands for exactly `numerator(text) / denominator(text)` degrees.
+
+pub spec fn is_coordinate(text: [u8], axis: Axis) -> Bool {
+  is_decimal(text) and magnitude(text) <= edge_of_map(axis) * denominator(text)
+}
+
+pub spec fn is_within_half_a_step(steps: Int, text: [u8], precision: Int) -> Bool {
+  is_decimal(text) and 2 * error(steps, text, precision).abs() <= denominator(text)
+}
+
+pub spec fn is_exactly(steps: Int, text: [u8], precision: Int) -> Bool {
+  is_decimal(text) and error(steps, text, precision) == 0
+}
+
+// This repeats Axis's column on purpose, so that a slip in that table breaks a proof.
+spec fn edge_of_map(axis: Axis) -> Int {
+  match axis {
+    :latitude => 90
+    :longitude => 180
+  }
+}
 
 spec fn ten_to(places: Int) -> Int { Int(10).power(places) }
 spec fn value(digits: [u8]) -> Int { value_of_digits(digits, 10) }
