@@ -20,6 +20,11 @@ pub type Problem =
 // Reads a whole list, or fails at its first mistake. Each stop is rounded from its own text, so its
 // error doesn't depend on any other stop's.
 pub fn parse(input: [u8], precision: Precision) -> Route fails Mistake {
+  // Each row becomes one stop, in order, with its own label and from its own coordinates.
+  claim if succeeds {
+    result.precision == precision and are_stops_of(result.stops, stop_rows(input), precision)
+  }
+
   text = input.utf8() else fail Mistake { line: first_invalid_line(input), problem: :not_utf8 }
   var rows = csv.reader(text, ',')
   if not (next_row(edit rows) and rows.row.map(name => name.trim().lower_ascii()) == header) {
@@ -28,6 +33,11 @@ pub fn parse(input: [u8], precision: Precision) -> Route fails Mistake {
 
   var stops = List<Stop>()
   while next_row(edit rows) {
+    invariant rows.separator_byte() == ',' and not rows.is_exact()
+    invariant stops.size <= stop_rows(input).size
+    invariant stop_rows(input)[stops.size..] == csv.table_of(rows.remaining(), ',')
+    invariant are_stops_of(stops, stop_rows(input)[..stops.size], precision)
+
     stop = parse_stop(rows.row, precision) catch problem {
       fail Mistake { line: rows.line, problem }
     }
@@ -55,7 +65,10 @@ fn next_row(edit rows: csv.Reader) -> Bool fails Mistake {
 }
 
 fn parse_stop(cells: [Text], precision: Precision) -> Stop fails Problem {
-  claim if succeeds { result.is_on_map(precision) }
+  claim succeeds == is_stop_row(bytes_of(cells))
+  claim if succeeds {
+    result.is_on_map(precision) and is_stop_of(result, bytes_of(cells), precision)
+  }
 
   [label, latitude, longitude] = cells else fail :wrong_cell_count(cells.size)
   Stop {
@@ -78,6 +91,36 @@ fn first_invalid_line(input: [u8]) -> Int {
   }
 
   number
+}
+
+// ## What a list means
+
+spec fn rows_of(list: [u8]) -> List<List<List<u8>>> {
+  csv.table_of(csv.without_bom(list, true), ',')
+}
+
+pub spec fn stop_rows(list: [u8]) -> List<List<List<u8>>> {
+  if rows_of(list).size == 0 { [] } else { rows_of(list)[1..] }
+}
+
+spec fn bytes_of(cells: [Text]) -> List<List<u8>> { cells.map(cell => cell.bytes) }
+
+spec fn is_stop_row(row: [List<u8>]) -> Bool {
+  row.size == 3
+    and (every byte in row[0] { byte >= ' ' and byte != 0x7f })
+    and degrees.is_coordinate(row[1].trim(), :latitude)
+    and degrees.is_coordinate(row[2].trim(), :longitude)
+}
+
+pub spec fn is_stop_of(stop: Stop, row: [List<u8>], precision: Int) -> Bool {
+  row.size == 3
+    and stop.label == row[0]
+    and degrees.is_within_half_a_step(stop.latitude, row[1].trim(), precision)
+    and degrees.is_within_half_a_step(stop.longitude, row[2].trim(), precision)
+}
+
+pub spec fn are_stops_of(stops: [Stop], rows: [List<List<u8>>], precision: Int) -> Bool {
+  stops.size == rows.size and every i, stop in stops { is_stop_of(stop, rows[i], precision) }
 }
 
 pub Mistake is Shown {
