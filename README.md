@@ -54,6 +54,8 @@ of steps, so adding them up is exact, and no error can build up.
 - A coordinate is accepted just when it's a decimal number within 90 degrees for a latitude, or 180
   for a longitude, and is rounded to within half a step of its exact value. The text that's written
   for it is exact, and reads back the same.
+- A list is accepted just when it's CSV in UTF-8 that starts with the header, and every later row is
+  a label, a latitude and a longitude. So one bad row refuses the whole list.
 - Each row of an accepted list becomes one stop, in order, with its own label, and within half a step
   of its own cells.
 - A rounded route of any length comes back from its packed file exactly, with its labels and order.

@@ -20,6 +20,8 @@ pub type Problem =
 // Reads a whole list, or fails at its first mistake. Each stop is rounded from its own text, so its
 // error doesn't depend on any other stop's.
 pub fn parse(input: [u8], precision: Precision) -> Route fails Mistake {
+  claim succeeds == is_list(input)
+
   // Each row becomes one stop, in order, with its own label and from its own coordinates.
   claim if succeeds {
     result.precision == precision and are_stops_of(result.stops, stop_rows(input), precision)
@@ -34,6 +36,9 @@ pub fn parse(input: [u8], precision: Precision) -> Route fails Mistake {
   var stops = List<Stop>()
   while next_row(edit rows) {
     invariant rows.separator_byte() == ',' and not rows.is_exact()
+    invariant not rows.has_failed() and rows.names.size == 0 and rows.max_cells == max_cells()
+    invariant is_csv(input) == csv.is_table(rows.remaining(), ',', max_cells())
+    invariant every row in stop_rows(input)[..stops.size] { is_stop_row(row) }
     invariant stops.size <= stop_rows(input).size
     invariant stop_rows(input)[stops.size..] == csv.table_of(rows.remaining(), ',')
     invariant are_stops_of(stops, stop_rows(input)[..stops.size], precision)
@@ -94,6 +99,26 @@ fn first_invalid_line(input: [u8]) -> Int {
 }
 
 // ## What a list means
+
+pub spec fn is_list(list: [u8]) -> Bool {
+  is_utf8(list)
+    and is_csv(list)
+    and rows_of(list).size > 0
+    and is_header(rows_of(list)[0])
+    and every row in stop_rows(list) { is_stop_row(row) }
+}
+
+// The library's limit on the cells in a row, which is too large to matter and has no public name.
+spec fn max_cells() -> Int { csv.reader("", ',').max_cells }
+
+spec fn is_csv(list: [u8]) -> Bool { csv.is_table(csv.without_bom(list, true), ',', max_cells()) }
+
+spec fn is_header(row: [List<u8>]) -> Bool {
+  row.size == 3
+    and row[0].trim().lower_ascii() == "label"
+    and row[1].trim().lower_ascii() == "latitude"
+    and row[2].trim().lower_ascii() == "longitude"
+}
 
 spec fn rows_of(list: [u8]) -> List<List<List<u8>>> {
   csv.table_of(csv.without_bom(list, true), ',')
