@@ -58,6 +58,8 @@ of steps, so adding them up is exact, and no error can build up.
   a label, a latitude and a longitude. So one bad row refuses the whole list.
 - Each row of an accepted list becomes one stop, in order, with its own label, and within half a step
   of its own cells.
+- The list that's written for a route has a row for each stop, in order, with its label and its exact
+  coordinates.
 - A rounded route of any length comes back from its packed file exactly, with its labels and order.
 - Encoding the route from any accepted file gives that file's bytes again.
 - A packed file is refused if it's cut anywhere, has bytes added at its end, or has any one byte

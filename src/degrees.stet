@@ -77,6 +77,14 @@ pub proof fn reads_back(steps: Steps, axis: Axis, precision: Precision) {
   claim parse(format(steps, precision), axis, precision) == steps
 }
 
+// The exact text of a place on the map is one that `parse` accepts, with no spaces around it.
+pub proof fn exact_text_is_coordinate(steps: Steps, text: [u8], axis: Axis, precision: Precision) {
+  require is_in_range(steps, axis, precision), is_exactly(steps, text, precision)
+
+  claim is_coordinate(text, axis)
+  claim text.trim() == text
+}
+
 fn is_digits(text: [u8]) -> Bool {
   claim result == (text.size > 0 and all_digits(text))
 

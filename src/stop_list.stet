@@ -5,6 +5,8 @@ import csv
 import ./degrees { Axis, Precision, Steps }
 import ./route { Label, Route, Stop }
 
+part proofs/stop_list
+
 const header: List<Text> = ["label", "latitude", "longitude"]
 
 pub data Mistake { line: Int, problem: Problem }
@@ -54,14 +56,27 @@ pub fn parse(input: [u8], precision: Precision) -> Route fails Mistake {
 }
 
 pub fn format(route: Route) -> Text {
+  // It's a list that has a row for each stop, in order, with no rounding.
+  claim is_list(result) and are_rows_of(stop_rows(result), route)
+
   var text = ""
+  spec var rows: List<List<Text>> = []
   csv.add_exact_row(edit text, header, ',', :lf)
-  for stop in route.stops {
+  for i, stop in route.stops {
+    invariant text == line_of(header) + lines_of(rows) and rows.size == i
+    invariant every k, row in rows {
+      is_stop_row(bytes_of(row)) and is_row_of(bytes_of(row), route.stops[k], route.precision)
+    }
+
     latitude = degrees.format(stop.latitude, route.precision)
     longitude = degrees.format(stop.longitude, route.precision)
+    proof degrees.exact_text_is_coordinate(stop.latitude, latitude, :latitude, route.precision)
+    proof degrees.exact_text_is_coordinate(stop.longitude, longitude, :longitude, route.precision)
+    spec rows = rows + [[stop.label, latitude, longitude]]
     csv.add_exact_row(edit text, [stop.label, latitude, longitude], ',', :lf)
   }
 
+  proof list_reads_back(text, rows)
   text
 }
 
@@ -146,6 +161,18 @@ pub spec fn is_stop_of(stop: Stop, row: [List<u8>], precision: Int) -> Bool {
 
 pub spec fn are_stops_of(stops: [Stop], rows: [List<List<u8>>], precision: Int) -> Bool {
   stops.size == rows.size and every i, stop in stops { is_stop_of(stop, rows[i], precision) }
+}
+
+spec fn is_row_of(row: [List<u8>], stop: Stop, precision: Int) -> Bool {
+  row.size == 3
+    and row[0] == stop.label
+    and degrees.is_exactly(stop.latitude, row[1], precision)
+    and degrees.is_exactly(stop.longitude, row[2], precision)
+}
+
+pub spec fn are_rows_of(rows: [List<List<u8>>], route: Route) -> Bool {
+  rows.size == route.stops.size
+    and every i, row in rows { is_row_of(row, route.stops[i], route.precision) }
 }
 
 pub Mistake is Shown {
