@@ -62,14 +62,15 @@ of steps, so adding them up is exact, and no error can build up.
   coordinates.
 - A rounded route of any length comes back from its packed file exactly, with its labels and order.
 - Encoding the route from any accepted file gives that file's bytes again.
+- Over the whole trip, from list to packed file to list, every row comes back in its place, with its
+  label, and within half a step of what it said, however long the route is.
+- Unpacking any accepted file, and packing that list at the file's precision, gives the same bytes.
 - A packed file is refused if it's cut anywhere, has bytes added at its end, or has any one byte
   changed. No file can make the binary decoder panic.
 - A smaller change in a coordinate never takes more bytes than a larger one.
 - Neither command writes its output unless its whole input was accepted.
 
 ## What's only tested
-- Reading and writing the CSV around the labels and coordinates. So the whole trip, from list to file
-  to list and back to the same bytes, is tested, at every precision and on up to 250,000 stops.
 - Wider damage, such as bursts and lost bytes. Random damage has about one chance in four billion of
   getting past the checksum.
 - An output file is replaced whole or not at all, even after a kill, a power cut or a failing disk.

@@ -85,6 +85,20 @@ pub proof fn exact_text_is_coordinate(steps: Steps, text: [u8], axis: Axis, prec
   claim text.trim() == text
 }
 
+// Rounding doesn't move a text that's already on a step.
+pub proof fn exact_text_is_not_moved(steps: Int, rounded: Int, text: [u8], precision: Precision) {
+  require is_exactly(steps, text, precision), is_within_half_a_step(rounded, text, precision)
+
+  claim rounded == steps
+}
+
+// Writing a rounded coordinate out adds nothing to its error.
+pub proof fn exact_text_is_as_near(steps: Int, written: [u8], text: [u8], precision: Precision) {
+  require is_exactly(steps, written, precision), is_within_half_a_step(steps, text, precision)
+
+  claim are_within_half_a_step(written, text, precision)
+}
+
 fn is_digits(text: [u8]) -> Bool {
   claim result == (text.size > 0 and all_digits(text))
 
@@ -147,6 +161,14 @@ pub spec fn is_within_half_a_step(steps: Int, text: [u8], precision: Int) -> Boo
 
 pub spec fn is_exactly(steps: Int, text: [u8], precision: Int) -> Bool {
   is_decimal(text) and error(steps, text, precision) == 0
+}
+
+// Whether two texts differ by at most half a step, with both sides multiplied out.
+pub spec fn are_within_half_a_step(a: [u8], b: [u8], precision: Int) -> Bool {
+  difference = numerator(a) * denominator(b) - numerator(b) * denominator(a)
+  is_decimal(a)
+    and is_decimal(b)
+    and 2 * difference.abs() * ten_to(precision) <= denominator(a) * denominator(b)
 }
 
 // This repeats Axis's column on purpose, so that a slip in that table breaks a proof.

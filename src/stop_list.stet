@@ -80,6 +80,26 @@ pub fn format(route: Route) -> Text {
   text
 }
 
+// Parsing undoes formatting, for a route of any length.
+pub proof fn reads_back(route: Route) {
+  claim parse(format(route), route.precision) == route
+
+  list = format(route)
+  back = parse(list, route.precision)
+  prove every i, stop in route.stops { back.stops[i] == stop } by {
+    row = stop_rows(list)[i]
+    degrees.exact_text_is_coordinate(stop.latitude, row[1], :latitude, route.precision)
+    degrees.exact_text_is_coordinate(stop.longitude, row[2], :longitude, route.precision)
+    degrees.exact_text_is_not_moved(stop.latitude, back.stops[i].latitude, row[1], route.precision)
+    degrees.exact_text_is_not_moved(
+      stop.longitude,
+      back.stops[i].longitude,
+      row[2],
+      route.precision,
+    )
+  }
+}
+
 fn next_row(edit rows: csv.Reader) -> Bool fails Mistake {
   rows.next() catch e { fail Mistake { line: e.line, problem: :bad_csv(e.kind) } }
 }
