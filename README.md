@@ -68,7 +68,11 @@ of steps, so adding them up is exact, and no error can build up.
 - A packed file is refused if it's cut anywhere, has bytes added at its end, or has any one byte
   changed. No file can make the binary decoder panic.
 - A smaller change in a coordinate never takes more bytes than a larger one.
-- Neither command writes its output unless its whole input was accepted.
+- Neither command writes its output unless its whole input was accepted. It then writes once, to
+  where the command line said, and the output is that input's whole route, at the precision that was
+  asked for.
+- The exit code is 0 just when that write succeeded, 1 just when the input was refused, and 3 just
+  when the write failed. A good input is never turned down once it has been read.
 
 ## What's only tested
 - Wider damage, such as bursts and lost bytes. Random damage has about one chance in four billion of

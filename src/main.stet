@@ -41,7 +41,25 @@ table Fault     | exit_code: u8 {
 
 data Failure { fault: Fault, message: Text }
 
+// All output goes through `write_output`, apart from the help.
+claim never uses files except [files.read, write_output]
+claim never uses Stdout except [write_output, cli.read, cli.report]
+
 fn main() -> u8 {
+  // What's written is the whole input, converted as the command line asked.
+  claim read_input.calls.size <= 1 and write_output.calls.size <= 1
+  claim before write_output(target, output) {
+    any cli.read<Command>(_, _, _, _, _) returned command {
+      any read_input(source, _) returned input { command.asks_for(source, input, target, output) }
+    }
+  }
+
+  // The exit code can be trusted, and a good input is never turned down.
+  claim (result == 0) == (write_output returned _)
+  claim (result == 1) == (stop_list.parse failed _ or packed.decode failed _)
+  claim (result == 3) == (write_output failed _)
+  claim (result == 2) == (not read_input returned _)
+
   command = cli.read<Command>("routepack") catch e { return cli.report(e) }
   run(command) catch failure {
     return io.report(failure.fault.exit_code, "routepack: {system.unquoted_line(failure.message)}")
@@ -50,10 +68,21 @@ fn main() -> u8 {
   0
 }
 
-fn run(command: Command) fails Failure {
-  claim never uses files except [files.read, write_output]
-  claim never uses Stdout except [write_output]
+// Whether the command names this source and this target, and `output` is what it makes of `input`.
+spec fn Command.asks_for(self, source: Path?, input: [u8], target: Path?, output: [u8]) -> Bool {
+  match self {
+    :pack(options) => source == options.file?.path()
+      and target == options.out?.path()
+      and stop_list.parse(input, options.precision) returns route
+      and output == packed.encode(route)
+    :unpack(options) => source == options.file?.path()
+      and target == options.out?.path()
+      and packed.decode(input) returns route
+      and output == stop_list.format(route)
+  }
+}
 
+fn run(command: Command) fails Failure {
   match command {
     :pack(options) => pack(options.file?.path(), options.out?.path(), options.precision)
     :unpack(options) => unpack(options.file?.path(), options.out?.path())
@@ -92,6 +121,14 @@ fn unpack(source: Path?, target: Path?) fails Failure {
 
 // Packing drops digits for good, so this refuses an input that the output would replace.
 fn read_input(source: Path?, target: Path?) -> List<u8> fails Failure {
+  claim if succeeds {
+    any io.reader_or_stdin(from) returned opened {
+      from == source and any io.Reader.read_all(reader, _) returned bytes {
+        identical(reader, opened) and result == bytes
+      }
+    }
+  }
+
   {
     if source is some(from) and target is some(to) and io.is_same_file(from, to) {
       fail Failure { fault: :cannot_start, message: "the output would replace the input" }
@@ -105,6 +142,14 @@ fn read_input(source: Path?, target: Path?) -> List<u8> fails Failure {
 
 // A file is replaced all at once, or not at all.
 fn write_output(target: Path?, bytes: [u8]) fails Failure {
+  claim never uses files except [io.save_or_print]
+  claim io.save_or_print.calls.size == 1
+  claim if succeeds {
+    any io.save_or_print(to, _) returned _ { to == target }
+  }
+
+  claim if succeeds and target is none { io.printed() == bytes }
+
   io.save_or_print(target, add => add(bytes)) catch e {
     fail Failure { fault: :lost_output, message: "couldn't write the output: {e}" }
   }
