@@ -59,6 +59,13 @@ fn main() -> u8 {
   claim (result == 1) == (stop_list.parse failed _ or packed.decode failed _)
   claim (result == 3) == (write_output failed _)
   claim (result == 2) == (not read_input returned _)
+  claim before stop_list.parse(list, _) {
+    any read_input(_, _) returned input { list == input }
+  }
+
+  claim before packed.decode(file) {
+    any read_input(_, _) returned input { file == input }
+  }
 
   command = cli.read<Command>("routepack") catch e { return cli.report(e) }
   run(command) catch failure {

@@ -137,6 +137,13 @@ data Position { latitude: Steps = 0, longitude: Steps = 0 }
 
 // Where the stop that follows these is measured from.
 fn last_position(stops: [Stop]) -> Position {
+  claim if stops.size == 0 {
+    result.latitude == 0 and result.longitude == 0
+  } else {
+    result.latitude == stops[stops.size - 1].latitude
+      and result.longitude == stops[stops.size - 1].longitude
+  }
+
   last = stops.last() else return Position {}
   Position { latitude: last.latitude, longitude: last.longitude }
 }
