@@ -1,6 +1,11 @@
 # Notes
 
 ## Open questions
+- Rule 6 is broken in one case. If the disk fails at the last step of a save, when the folder is
+  synced, the `-o` file has already been replaced by the whole new output. The run says so, and exits
+  with 3. Exiting with 0 would hide that a power cut may bring the old route back, and writing the
+  old bytes again on that disk could leave a part of them. Keeping a spare link to the old file would
+  mend it, but the tool would need the right to edit the whole folder. Is that worth it?
 - SPEC.md doesn't say how the user states a precision. Here it's a number of decimal places, so a
   step is a power of ten of a degree. Steps in meters, or ones such as 0.00025, aren't offered.
 - "Damaged" is taken to mean by accident. A checksum doesn't stop someone who edits a file on

@@ -78,5 +78,7 @@ of steps, so adding them up is exact, and no error can build up.
 - Wider damage, such as bursts and lost bytes. Random damage has about one chance in four billion of
   getting past the checksum.
 - An output file is replaced whole or not at all, even after a kill, a power cut or a failing disk.
+  A run that fails leaves the old file, unless the disk fails just after it was replaced. The message
+  then says that the file has the new output (see NOTES.md).
 - Output that fails partway, as on a full disk, gives exit code 3. If the reader of a pipe leaves
   early, SIGPIPE ends the tool, which a shell reports as 141.

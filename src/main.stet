@@ -149,7 +149,7 @@ fn read_input(source: Path?, target: Path?) -> List<u8> fails Failure {
 
 // A file is replaced all at once, or not at all.
 fn write_output(target: Path?, bytes: [u8]) fails Failure {
-  claim never uses files except [io.save_or_print]
+  claim never uses files except [io.save_or_print, files.read]
   claim io.save_or_print.calls.size == 1
   claim if succeeds {
     any io.save_or_print(to, _) returned _ { to == target }
@@ -158,6 +158,19 @@ fn write_output(target: Path?, bytes: [u8]) fails Failure {
   claim if succeeds and target is none { io.printed() == bytes }
 
   io.save_or_print(target, add => add(bytes)) catch e {
-    fail Failure { fault: :lost_output, message: "couldn't write the output: {e}" }
+    // A save's last step is to sync the folder, and by then the old file is gone. Putting it back
+    // on a disk that can't sync could leave a part of it, so say what happened instead.
+    message = if target is some(path) and has_contents(path, bytes) {
+      "the file has the whole new output, but a power cut may undo that: {e}"
+    } else {
+      "couldn't write the output: {e}"
+    }
+
+    fail Failure { fault: :lost_output, message }
   }
+}
+
+// Returns false if that can't be found out. It never reads a pipe, which could wait forever.
+fn has_contents(path: Path, bytes: [u8]) -> Bool {
+  (io.stat(path)?.kind == :file and io.read(path, bytes.size) == bytes) catch _ { false }
 }

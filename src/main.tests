@@ -88,6 +88,37 @@ test "whatever fails, an output is the old one or the new one" with scenarios {
   with_tool(() => check_all_or_nothing(command))
 }
 
+// `check_all_or_nothing` allows a run that fails to leave either file, so these say which.
+test "a save that fails leaves the old file, or none if there was none" with scenarios {
+  (fault, reason) = each(
+    (scenarios.DiskFault.full, "the disk is full"),
+    (:error, "the system reported an error"),
+    (:error_after(0), "the system reported an error"),
+  )
+
+  command = each("pack stops.csv -p 2", "unpack route.psr")
+  out = each("old", "new")
+  with_tool(() => {
+    write_file("old", "yesterday's route")
+    scenarios.set_disk_fault(fault)
+    expect run_command("{command} -o {out}")
+      == refusal(3, "couldn't write the output: \"{out}\": {reason}")
+    expect read_file("old") == "yesterday's route" and read_file_bytes("new") is none
+  })
+}
+
+test "a disk that fails once the file is replaced is reported as just that" with scenarios {
+  with_tool(() => {
+    scenarios.set_disk_fault(:error_after(1))
+    expect run_command("unpack route.psr -o stops.csv") == refusal(
+      3,
+      "the file has the whole new output, but a power cut may undo that: "
+        + "\"stops.csv\": the system reported an error",
+    )
+    expect read_file("stops.csv") == rounded
+  })
+}
+
 table Concurrent | arguments: Str {
   pack_coarse    | "pack stops.csv -p 2 -o route.psr"
   pack_fine      | "pack stops.csv -p 7 -o route.psr"
