@@ -22,6 +22,7 @@ pub type Problem =
 // Reads a whole list, or fails at its first mistake. Each stop is rounded from its own text, so its
 // error doesn't depend on any other stop's.
 pub fn parse(input: [u8], precision: Precision) -> Route fails Mistake {
+  claim never panics
   claim succeeds == is_list(input)
 
   // Each row becomes one stop, in order, with its own label and from its own coordinates.
@@ -56,6 +57,8 @@ pub fn parse(input: [u8], precision: Precision) -> Route fails Mistake {
 }
 
 pub fn format(route: Route) -> Text {
+  claim never panics
+
   // It's a list that has a row for each stop, in order, with no rounding.
   claim is_list(result) and are_rows_of(stop_rows(result), route)
 
