@@ -42,7 +42,6 @@ pub fn parse(input: [u8], precision: Precision) -> Route fails Mistake {
     invariant not rows.has_failed() and rows.names.size == 0 and rows.max_cells == max_cells()
     invariant is_csv(input) == csv.is_table(rows.remaining(), ',', max_cells())
     invariant every row in stop_rows(input)[..stops.size] { is_stop_row(row) }
-    invariant stops.size <= stop_rows(input).size
     invariant stop_rows(input)[stops.size..] == csv.table_of(rows.remaining(), ',')
     invariant are_stops_of(stops, stop_rows(input)[..stops.size], precision)
 
