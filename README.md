@@ -51,34 +51,51 @@ Each stop is rounded first, by itself, and the differences are taken afterward. 
 of steps, so adding them up is exact, and no error can build up.
 
 ## What's proved
-- A coordinate is accepted just when it's a decimal number within 90 degrees for a latitude, or 180
-  for a longitude, and is rounded to within half a step of its exact value. The text that's written
-  for it is exact, and reads back the same.
+The whole trip (src/trip.stet):
+- From list to packed file to list, every row comes back in its place, with its label, and within
+  half a step of what it said, however long the route is.
+- Unpacking any accepted file, and packing that list at the file's precision, gives the same bytes.
+
+Lists:
 - A list is accepted just when it's CSV in UTF-8 that starts with the header, and every later row is
   a label, a latitude and a longitude. So one bad row refuses the whole list.
-- Each row of an accepted list becomes one stop, in order, with its own label, and within half a step
-  of its own cells.
-- The list that's written for a route has a row for each stop, in order, with its label and its exact
-  coordinates.
+- A coordinate is accepted just when it's a decimal number within 90 degrees for a latitude, or 180
+  for a longitude.
+- Each row becomes one stop, in order, with its own label, and within half a step of its own cells.
+  The list that's written for a route has an exact row for each stop, and reads back the same.
+
+Packed files:
 - A rounded route of any length comes back from its packed file exactly, with its labels and order.
-- Encoding the route from any accepted file gives that file's bytes again.
-- Over the whole trip, from list to packed file to list, every row comes back in its place, with its
-  label, and within half a step of what it said, however long the route is.
-- Unpacking any accepted file, and packing that list at the file's precision, gives the same bytes.
 - A packed file is refused if it's cut anywhere, has bytes added at its end, or has any one byte
-  changed. No file can make the binary decoder panic.
-- A smaller change in a coordinate never takes more bytes than a larger one.
-- Neither command writes its output unless its whole input was accepted. It then writes once, to
-  where the command line said, and the output is that input's whole route, at the precision that was
-  asked for.
-- The exit code is 0 just when that write succeeded, 1 just when the input was refused, and 3 just
-  when the write failed. A good input is never turned down once it has been read.
+  changed.
+- Each stop is stored as its change from the one before, and a smaller change in a coordinate never
+  takes more bytes than a larger one.
+
+The commands:
+- Neither writes its output unless its whole input was accepted. It then writes once, to where the
+  command line said, and the output is that input's whole route, at the precision that was asked for.
+- Apart from `--help`, a run that finishes exits with 0 just when that write succeeded, 1 just when
+  the input was refused, and 3 just when the write failed. So a good input is never turned down once
+  it has been read.
+- No input can make the code that reads or writes either layout panic.
+
+## Where the proofs stop
+- They rely on Stet's libraries, and take the `csv` library's definition of a text's rows and cells.
+- They begin with the options that `cli` parsed and the bytes that `io` read, and end with the bytes
+  that `io` is given to print. For `-o`, they show that the save is asked for and that its failure is
+  reported. That the file then holds the output is only tested.
+- They assume that memory doesn't run out.
 
 ## What's only tested
+- That a valid command line is accepted, what its options are called, and the default precision.
+- That an output file is replaced whole or not at all, even after a kill, a power cut or a failing
+  disk. A run that fails leaves the old file, unless the disk fails just after it was replaced. The
+  message then says that the file has the new output (see NOTES.md).
+- That output which fails partway, as on a full disk, is noticed and gives exit code 3. If the reader
+  of standard output leaves early, SIGPIPE ends the tool, which a shell reports as 141.
 - Wider damage, such as bursts and lost bytes. Random damage has about one chance in four billion of
   getting past the checksum.
-- An output file is replaced whole or not at all, even after a kill, a power cut or a failing disk.
-  A run that fails leaves the old file, unless the disk fails just after it was replaced. The message
-  then says that the file has the new output (see NOTES.md).
-- Output that fails partway, as on a full disk, gives exit code 3. If the reader of a pipe leaves
-  early, SIGPIPE ends the tool, which a shell reports as 141.
+- Which way a tie is rounded, how many places are written, and the messages with their line numbers.
+
+The built program is also checked against exact arithmetic in Python, at every precision and on up to
+250,000 stops.
