@@ -76,6 +76,15 @@ test "a command that can't be carried out says why" with scenarios {
   })
 }
 
+test "an output that can't even be looked at gives exit code 3" with scenarios {
+  with_tool(() => {
+    write_file("private/route.psr", "yesterday's route")
+    scenarios.main_host().edit_disk(disk => disk.denied = ["private/route.psr"])
+    expect run_command("pack stops.csv -o private/route.psr")
+      == refusal(3, "couldn't write the output: \"private/route.psr\": access is denied")
+  })
+}
+
 test "packed bytes aren't sent to a terminal" with scenarios {
   with_tool(() => {
     expect run_command("pack stops.csv", has_terminal: true)
