@@ -59,6 +59,7 @@ fn main() -> u8 {
   claim (result == 1) == (stop_list.parse failed _ or packed.decode failed _)
   claim (result == 3) == (write_output failed _)
   claim (result == 2) == (not read_input returned _)
+  claim if result == 2 { had_reason_not_to_start() }
   claim before stop_list.parse(list, _) {
     any read_input(_, _) returned input { list == input }
   }
@@ -87,6 +88,15 @@ spec fn Command.asks_for(self, source: Path?, input: [u8], target: Path?, output
       and packed.decode(input) returns route
       and output == stop_list.format(route)
   }
+}
+
+// A wrong command line, an input that can't be read, or an output that mustn't be written to.
+spec fn had_reason_not_to_start() -> Bool {
+  cli.read<Command> failed _
+    or io.reader_or_stdin failed _
+    or io.Reader.read_all failed _
+    or io.is_same_file returned true
+    or Terminal.is_terminal returned true
 }
 
 fn run(command: Command) fails Failure {
