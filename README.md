@@ -75,8 +75,10 @@ The commands:
 - Neither writes its output unless its whole input was accepted. It then writes once, to where the
   command line said, and the output is that input's whole route, at the precision that was asked for.
 - Apart from `--help`, a run that finishes exits with 0 just when that write succeeded, 1 just when
-  the input was refused, and 3 just when the write failed. So a good input is never turned down once
-  it has been read.
+  the input was refused, and 3 just when the output couldn't be looked at or written. So a good
+  input is never turned down once it has been read.
+- Exit code 2 is given only for a wrong command line, an input that can't be read, or an output that
+  was found to be the input or a terminal.
 - No input can make the code that reads or writes either layout panic.
 
 ## Where the proofs stop

@@ -41,6 +41,12 @@ table Fault     | exit_code: u8 {
 
 data Failure { fault: Fault, message: Text }
 
+fn unreadable_input(e: io.Error) -> Failure { Failure { fault: :cannot_start, message: "{e}" } }
+
+fn unwritable_output(e: io.Error) -> Failure {
+  Failure { fault: :lost_output, message: "couldn't write the output: {e}" }
+}
+
 // All output goes through `write_output`, apart from the help.
 claim never uses files except [files.read, write_output]
 claim never uses Stdout except [write_output, cli.read, cli.report]
@@ -57,8 +63,8 @@ fn main() -> u8 {
   // The exit code can be trusted, and a good input is never turned down.
   claim (result == 0) == (write_output returned _)
   claim (result == 1) == (stop_list.parse failed _ or packed.decode failed _)
-  claim (result == 3) == (write_output failed _)
-  claim (result == 2) == (not read_input returned _)
+  claim (result == 3) == (stat_output failed _ or write_output failed _)
+  claim (result == 2) == not (read_input returned _ or stat_output failed _)
   claim if result == 2 { had_reason_not_to_start() }
   claim before stop_list.parse(list, _) {
     any read_input(_, _) returned input { list == input }
@@ -93,9 +99,10 @@ spec fn Command.asks_for(self, source: Path?, input: [u8], target: Path?, output
 // A wrong command line, an input that can't be read, or an output that mustn't be written to.
 spec fn had_reason_not_to_start() -> Bool {
   cli.read<Command> failed _
+    or stat_input failed _
     or io.reader_or_stdin failed _
     or io.Reader.read_all failed _
-    or io.is_same_file returned true
+    or is_same_file returned true
     or Terminal.is_terminal returned true
 }
 
@@ -146,15 +153,23 @@ fn read_input(source: Path?, target: Path?) -> List<u8> fails Failure {
     }
   }
 
-  {
-    if source is some(from) and target is some(to) and io.is_same_file(from, to) {
-      fail Failure { fault: :cannot_start, message: "the output would replace the input" }
-    }
-
-    io.reader_or_stdin(source).read_all()
-  } catch io.Error(e) {
-    fail Failure { fault: :cannot_start, message: "{e}" }
+  if is_same_file(stat_input(source), stat_output(target)) {
+    fail Failure { fault: :cannot_start, message: "the output would replace the input" }
   }
+
+  io.reader_or_stdin(source).read_all() catch e { fail unreadable_input(e) }
+}
+
+fn stat_input(source: Path?) -> io.Stat? fails Failure {
+  io.stat(try source) catch e { fail unreadable_input(e) }
+}
+
+fn stat_output(target: Path?) -> io.Stat? fails Failure {
+  io.stat(try target) catch e { fail unwritable_output(e) }
+}
+
+fn is_same_file(first: io.Stat?, second: io.Stat?) -> Bool {
+  first is some(a) and second is some(b) and a.is_same_file(b)
 }
 
 // A file is replaced all at once, or not at all.
@@ -170,13 +185,14 @@ fn write_output(target: Path?, bytes: [u8]) fails Failure {
   io.save_or_print(target, add => add(bytes)) catch e {
     // A save's last step is to sync the folder, and by then the old file is gone. Putting it back
     // on a disk that can't sync could leave a part of it, so say what happened instead.
-    message = if target is some(path) and has_contents(path, bytes) {
-      "the file has the whole new output, but a power cut may undo that: {e}"
-    } else {
-      "couldn't write the output: {e}"
+    if target is some(path) and has_contents(path, bytes) {
+      fail Failure {
+        fault: :lost_output,
+        message: "the file has the whole new output, but a power cut may undo that: {e}",
+      }
     }
 
-    fail Failure { fault: :lost_output, message }
+    fail unwritable_output(e)
   }
 }
 
