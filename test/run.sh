@@ -27,6 +27,11 @@ diff expected out
 # Both commands work in a pipe.
 "$PROGRAM" unpack < route.psr | "$PROGRAM" pack -p 3 | cmp - route.psr
 
+# A list that comes on standard input isn't replaced by its packed file.
+cp stops.csv only-copy.csv
+expect_exit 2 "$PROGRAM" pack -o only-copy.csv < only-copy.csv
+cmp stops.csv only-copy.csv
+
 head -c 20 route.psr > cut.psr
 expect_exit 1 "$PROGRAM" unpack cut.psr -o cut.csv
 expect_text err 'cut short'
