@@ -33,6 +33,7 @@
 - A refused list is reported by the line number of its first mistake. Text that isn't UTF-8 is
   reported ahead of any other mistake.
 - `pack` doesn't take its precision from an unpacked list. It's 5 unless `--precision` is given.
-- `-o` can't name the same file as the FILE operand, and otherwise replaces a file without asking.
+- The output can't be the file that the input is read from, whether they're named, linked or
+  redirected. `-o` replaces any other file without asking.
 - `pack` won't write to standard output if that's a terminal.
 - A route is held in memory whole, and has no limit on its size.

@@ -90,6 +90,7 @@ The commands:
 
 ## What's only tested
 - That a valid command line is accepted, what its options are called, and the default precision.
+- That a run is refused if its output is the file that it reads, even by a link or a redirect.
 - That an output file is replaced whole or not at all, even after a kill, a power cut or a failing
   disk. A run that fails leaves the old file, unless the disk fails just after it was replaced. The
   message then says that the file has the new output (see NOTES.md).

@@ -102,7 +102,7 @@ spec fn had_reason_not_to_start() -> Bool {
     or stat_input failed _
     or io.reader_or_stdin failed _
     or io.Reader.read_all failed _
-    or is_same_file returned true
+    or would_overwrite returned true
     or Terminal.is_terminal returned true
 }
 
@@ -153,7 +153,7 @@ fn read_input(source: Path?, target: Path?) -> List<u8> fails Failure {
     }
   }
 
-  if is_same_file(stat_input(source), stat_output(target)) {
+  if would_overwrite(stat_input(source), stat_output(target)) {
     fail Failure { fault: :cannot_start, message: "the output would replace the input" }
   }
 
@@ -161,15 +161,23 @@ fn read_input(source: Path?, target: Path?) -> List<u8> fails Failure {
 }
 
 fn stat_input(source: Path?) -> io.Stat? fails Failure {
-  io.stat(try source) catch e { fail unreadable_input(e) }
+  path = source else return stat_stream("/dev/stdin")
+  io.stat(path) catch e { fail unreadable_input(e) }
 }
 
 fn stat_output(target: Path?) -> io.Stat? fails Failure {
-  io.stat(try target) catch e { fail unwritable_output(e) }
+  path = target else return stat_stream("/dev/stdout")
+  io.stat(path) catch e { fail unwritable_output(e) }
 }
 
-fn is_same_file(first: io.Stat?, second: io.Stat?) -> Bool {
-  first is some(a) and second is some(b) and a.is_same_file(b)
+// A stream works even on a system that won't say what's behind it, so that isn't a failure.
+fn stat_stream(path: Path) -> io.Stat? {
+  io.stat(path) catch _ { none }
+}
+
+// A terminal or a socket can be both the input and the output, with no harm to either.
+fn would_overwrite(input: io.Stat?, output: io.Stat?) -> Bool {
+  input is some(from) and output is some(to) and from.kind == :file and from.is_same_file(to)
 }
 
 // A file is replaced all at once, or not at all.
