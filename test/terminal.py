@@ -33,4 +33,15 @@ def expect(arguments, expected):
 
 
 Path("stops.csv").write_bytes(LIST)
-expect("pack stops.csv -o /dev/stdout", (2, REFUSAL, b""))
+
+# Being on a terminal doesn't stop a route from going elsewhere.
+for output in ("-o route.psr", "-o /dev/null", "> copy.psr", "-o /dev/stdout > copy.psr"):
+    expect(f"pack stops.csv {output}", (0, b"", b""))
+
+# Whatever the terminal is called, it gets a list and never a packed route.
+os.symlink("/dev/stdout", "link")
+names = ("-", "/dev/stdout", "/dev/fd/1", "/dev/./stdout", "link", "$(tty)", "/dev/stderr 2>&1")
+for output in ("", *(f"-o {name}" for name in names)):
+    refusal = (2, b"", REFUSAL) if output.endswith("2>&1") else (2, REFUSAL, b"")
+    expect(f"pack stops.csv {output}", refusal)
+    expect(f"unpack route.psr {output}", (0, b"", LIST))
