@@ -35,5 +35,6 @@
 - `pack` doesn't take its precision from an unpacked list. It's 5 unless `--precision` is given.
 - The output can't be the file that the input is read from, whether they're named, linked or
   redirected. `-o` replaces any other file without asking.
-- `pack` won't write to standard output if that's a terminal.
+- `pack` won't write to standard output if that's a terminal, even if `-o` names it. It doesn't
+  check another device, such as /dev/tty.
 - A route is held in memory whole, and has no limit on its size.

@@ -103,7 +103,7 @@ spec fn had_reason_not_to_start() -> Bool {
     or io.reader_or_stdin failed _
     or io.Reader.read_all failed _
     or would_overwrite returned true
-    or Terminal.is_terminal returned true
+    or (Terminal.is_terminal returned true and is_standard_output returned true)
 }
 
 fn run(command: Command) fails Failure {
@@ -117,7 +117,7 @@ fn pack(source: Path?, target: Path?, precision: Precision) fails Failure {
   // Nothing is written unless the whole list was accepted.
   claim before write_output(_, _) { stop_list.parse returned _ }
 
-  if target is none and Terminal.is_terminal(:output) {
+  if Terminal.is_terminal(:output) and is_standard_output(target) {
     fail Failure {
       fault: :cannot_start,
       message: "a packed route isn't text, so name a file with -o",
@@ -177,7 +177,15 @@ fn stat_stream(path: Path) -> io.Stat? {
 
 // A terminal or a socket can be both the input and the output, with no harm to either.
 fn would_overwrite(input: io.Stat?, output: io.Stat?) -> Bool {
-  input is some(from) and output is some(to) and from.kind == :file and from.is_same_file(to)
+  input?.kind == :file and is_same_file(input, output)
+}
+
+fn is_standard_output(target: Path?) -> Bool fails Failure {
+  target is none or is_same_file(stat_output(target), stat_stream("/dev/stdout"))
+}
+
+fn is_same_file(first: io.Stat?, second: io.Stat?) -> Bool {
+  first is some(a) and second is some(b) and a.is_same_file(b)
 }
 
 // A file is replaced all at once, or not at all.
