@@ -128,6 +128,14 @@ test "a disk that fails once the file is replaced is reported as just that" with
   })
 }
 
+test "a full disk isn't taken for a save, when the same route is packed again" with scenarios {
+  with_tool(() => {
+    scenarios.set_disk_fault(:full)
+    expect run_command("pack stops.csv -o route.psr")
+      == refusal(3, "couldn't write the output: \"route.psr\": the disk is full")
+  })
+}
+
 table Concurrent | arguments: Str {
   pack_coarse    | "pack stops.csv -p 2 -o route.psr"
   pack_fine      | "pack stops.csv -p 7 -o route.psr"
