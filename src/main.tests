@@ -136,6 +136,39 @@ test "a full disk isn't taken for a save, when the same route is packed again" w
   })
 }
 
+// What a file holds before a save, compared with what's about to be written.
+type Held = no_file | nothing | a_part | the_same | more
+
+test "a failed save is reported by how far it got, whatever the file held" with scenarios {
+  (fault, is_replaced) = each<(scenarios.DiskFault, Bool)>(
+    (:full, false),
+    (:error, false),
+    (:error_after(0), false),
+    (:error_after(1), true),
+  )
+
+  (command, output) = each(("pack stops.csv", "route.psr"), ("unpack route.psr", "rounded.csv"))
+  held = each(Held.all)
+  with_tool(() => {
+    write_file("rounded.csv", rounded)
+    new = bytes_of(output)
+    before: List<u8>? = match held {
+      :no_file => none
+      :nothing => some([])
+      :a_part => copy new[..new.size - 1]
+      :the_same => copy new
+      :more => concat([new, "\n"])
+    }
+
+    if before is some(bytes) { write_file("out", bytes) }
+    scenarios.set_disk_fault(fault)
+    done = run_command("{command} -o out")
+    expect done.exit_code == 3
+    expect done.stderr.contains("the file has the whole new output") == is_replaced
+    expect read_file_bytes("out") == if is_replaced { some(new) } else { before }
+  })
+}
+
 table Concurrent | arguments: Str {
   pack_coarse    | "pack stops.csv -p 2 -o route.psr"
   pack_fine      | "pack stops.csv -p 7 -o route.psr"
