@@ -161,17 +161,17 @@ fn read_input(source: Path?, target: Path?) -> List<u8> fails Failure {
 }
 
 fn stat_input(source: Path?) -> io.Stat? fails Failure {
-  path = source else return stat_stream("/dev/stdin")
+  path = source else return stat_or_none("/dev/stdin")
   io.stat(path) catch e { fail unreadable_input(e) }
 }
 
 fn stat_output(target: Path?) -> io.Stat? fails Failure {
-  path = target else return stat_stream("/dev/stdout")
+  path = target else return stat_or_none("/dev/stdout")
   io.stat(path) catch e { fail unwritable_output(e) }
 }
 
-// A stream works even on a system that won't say what's behind it, so that isn't a failure.
-fn stat_stream(path: Path) -> io.Stat? {
+// For when a run can go on without the answer, as on a system that won't say what a stream is.
+fn stat_or_none(path: Path) -> io.Stat? {
   io.stat(path) catch _ { none }
 }
 
@@ -181,7 +181,7 @@ fn would_overwrite(input: io.Stat?, output: io.Stat?) -> Bool {
 }
 
 fn is_standard_output(target: Path?) -> Bool fails Failure {
-  target is none or is_same_file(stat_output(target), stat_stream("/dev/stdout"))
+  target is none or is_same_file(stat_output(target), stat_or_none("/dev/stdout"))
 }
 
 fn is_same_file(first: io.Stat?, second: io.Stat?) -> Bool {
@@ -198,10 +198,11 @@ fn write_output(target: Path?, bytes: [u8]) fails Failure {
 
   claim if succeeds and target is none { io.printed() == bytes }
 
+  old_file = if target is some(path) { stat_or_none(path) } else { none }
   io.save_or_print(target, add => add(bytes)) catch e {
     // A save's last step is to sync the folder, and by then the old file is gone. Putting it back
     // on a disk that can't sync could leave a part of it, so say what happened instead.
-    if target is some(path) and has_contents(path, bytes) {
+    if target is some(path) and was_replaced(path, old_file, bytes) {
       fail Failure {
         fault: :lost_output,
         message: "the file has the whole new output, but a power cut may undo that: {e}",
@@ -212,7 +213,10 @@ fn write_output(target: Path?, bytes: [u8]) fails Failure {
   }
 }
 
-// Returns false if that can't be found out. It never reads a pipe, which could wait forever.
-fn has_contents(path: Path, bytes: [u8]) -> Bool {
-  (io.stat(path)?.kind == :file and io.read(path, bytes.size) == bytes) catch _ { false }
+// Whether another file has taken the old one's place, and holds these bytes. Returns false if that
+// can't be found out. It never reads a pipe, which could wait forever.
+fn was_replaced(path: Path, old_file: io.Stat?, bytes: [u8]) -> Bool {
+  file = stat_or_none(path)
+  if file?.kind != :file or is_same_file(file, old_file) { return false }
+  (io.read(path, bytes.size) == bytes) catch _ { false }
 }
