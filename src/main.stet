@@ -161,11 +161,19 @@ fn read_input(source: Path?, target: Path?) -> List<u8> fails Failure {
 }
 
 fn stat_input(source: Path?) -> io.Stat? fails Failure {
+  claim if fails {
+    any io.stat(failing) failed _ { failing == source }
+  }
+
   path = source else return stat_or_none("/dev/stdin")
   io.stat(path) catch e { fail unreadable_input(e) }
 }
 
 fn stat_output(target: Path?) -> io.Stat? fails Failure {
+  claim if fails {
+    any io.stat(failing) failed _ { failing == target }
+  }
+
   path = target else return stat_or_none("/dev/stdout")
   io.stat(path) catch e { fail unwritable_output(e) }
 }
@@ -192,6 +200,7 @@ fn is_same_file(first: io.Stat?, second: io.Stat?) -> Bool {
 fn write_output(target: Path?, bytes: [u8]) fails Failure {
   claim never uses files except [io.save_or_print, files.read]
   claim io.save_or_print.calls.size == 1
+  claim fails == (io.save_or_print failed _)
   claim if succeeds {
     any io.save_or_print(to, _) returned _ { to == target }
   }
