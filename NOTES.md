@@ -1,6 +1,20 @@
 # Notes
 
 ## Open questions
+- A list has no checksum, so `pack` accepts one that was cut short if it still reads as a list. Cut
+  inside its last number, `Quay,-33.85678,151.2153` is packed as longitude 15, and any later stops
+  are lost. SPEC.md asks only the decoder to notice a cut. Should a list have to end in a line
+  break? That would catch a cut inside a line, but CSV allows a list without one.
+- `cat stops.csv | routepack pack -o stops.csv` replaces the list, since a pipe doesn't say where
+  its bytes came from. Should `-o` refuse to replace a file of the other layout?
+- A list doesn't carry its precision. So a route that's packed with `-p 7`, unpacked, and packed
+  again without `-p` drops to 5 places with no warning. Should `pack` say so?
+- A label comes back exactly, even if it starts with `=`, which a spreadsheet may run, or has a
+  control character or line break outside ASCII, such as U+009B or U+2028. If labels come from
+  customers, should those be refused?
+- Longitudes 180 and -180 stay distinct, so a short hop across that line is stored as a change of
+  nearly 360 degrees, which is 3 more bytes at 5 places. Should rule 5 hold there too? It would take
+  a new version of the binary layout.
 - Rule 6 is broken in one case. If the disk fails at the last step of a save, when the folder is
   synced, the `-o` file has already been replaced by the whole new output. The run says so, and exits
   with 3. Exiting with 0 would hide that a power cut may bring the old route back, and writing the
@@ -24,15 +38,12 @@
 ## Other rules
 - A coordinate that's halfway between two steps goes away from zero, and zero has no minus sign.
 - A coordinate's range is checked before it's rounded, so a latitude of 90.000001 is always refused.
-- Longitudes 180 and -180 stay distinct, and crossing between them is stored as one large change.
 - A list may have CR LF line endings, a byte-order mark, empty lines, capitals in its header, and
   spaces around a coordinate or a column's name. Spaces in a label are kept.
 - A label may be empty or repeated. A header alone is a route with no stops, but an empty input is
   refused.
-- A list has no checksum, so `pack` can't tell if one was cut short and still reads as a list.
 - A refused list is reported by the line number of its first mistake. Text that isn't UTF-8 is
   reported ahead of any other mistake.
-- `pack` doesn't take its precision from an unpacked list. It's 5 unless `--precision` is given.
 - The output can't be the file that the input is read from, whether they're named, linked or
   redirected. `-o` replaces any other file without asking.
 - `pack` won't write to standard output if that's a terminal, even if `-o` names it. It doesn't

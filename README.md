@@ -24,12 +24,13 @@ default is 5, whose step of 0.00001° is about a meter. Both commands read stand
 is named, and write to standard output if there's no `-o`.
 
 The exit code is 0 for success, 1 if the list or the packed file was refused, 2 for a wrong command
-line or an input that can't be read, and 3 if the output couldn't be written.
+line or an input that can't be read, and 3 if the output couldn't be written. It's also 2 if the
+output is the input's own file, or if `pack` would print to a terminal.
 
 ## The text layout
 It's CSV in UTF-8. The header `label,latitude,longitude` comes first, and then a line for each stop.
 
-- A label is any text without line breaks, tabs or other ASCII control characters. Quote it if it has
+- A label is any text without ASCII control characters, such as a tab, CR or LF. Quote it if it has
   a comma or a quote, and double each quote inside it.
 - A coordinate is plain decimal degrees, such as `13` or `-33.8568`, with as many places as you like
   and no exponent. Latitudes are from -90 to 90, and longitudes from -180 to 180.
@@ -69,7 +70,7 @@ Packed files:
 - A packed file is refused if it's cut anywhere, has bytes added at its end, or has any one byte
   changed.
 - Each stop is stored as its change from the one before, and a smaller change in a coordinate never
-  takes more bytes than a larger one.
+  takes more bytes than a larger one. A hop from longitude 179 to -179 counts as a change of 358.
 
 The commands:
 - Neither writes its output unless its whole input was accepted. It then writes once, to where the
@@ -90,7 +91,7 @@ The commands:
 
 ## What's only tested
 - That a valid command line is accepted, what its options are called, and the default precision.
-- That a run is refused if its output is the file that it reads, even by a link or a redirect.
+- Telling whether the output is the input's own file or a terminal, even by a link or a redirect.
 - That an output file is replaced whole or not at all, even after a kill, a power cut or a failing
   disk. A run that fails leaves the old file, unless the disk fails just after it was replaced. The
   message then says that the file has the new output (see NOTES.md).
