@@ -27,6 +27,24 @@ The exit code is 0 for success, 1 if the list or the packed file was refused, 2 
 line or an input that can't be read, and 3 if the output couldn't be written. It's also 2 if the
 output is the input's own file, or if `pack` would print to a terminal.
 
+## Limits
+- A list that's cut short is still packed if it reads as a list, since it has no checksum and needn't
+  end in a line break. Cut inside its last number, `Quay,-33.85678,151.2153` is packed as longitude
+  15, and any later stops are lost.
+- `cat stops.csv | routepack pack -o stops.csv` replaces the list, since a pipe doesn't say where its
+  bytes came from.
+- A list doesn't carry its precision. A route that's packed with `-p 7`, unpacked, and packed again
+  without `-p` drops to 5 places with no warning.
+- A label comes back exactly, even if it starts with `=`, which a spreadsheet may run, or has a
+  control character or line break outside ASCII, such as U+009B or U+2028.
+- Longitudes 180 and -180 stay distinct, so a short hop across that line is stored as a change of
+  nearly 360 degrees, which is 3 more bytes at 5 places.
+- If the disk fails just after the `-o` file is replaced, the run exits with 3 and says that the file
+  has the whole new output. A power cut may then bring the old file back.
+- A precision is a number of decimal places. Steps in meters, or ones such as 0.00025, aren't offered.
+- "Damaged" means by accident. A checksum doesn't stop someone who edits a file on purpose and works
+  the checksum out again.
+
 ## The text layout
 It's CSV in UTF-8. The header `label,latitude,longitude` comes first, and then a line for each stop.
 
@@ -94,7 +112,7 @@ The commands:
 - Telling whether the output is the input's own file or a terminal, even by a link or a redirect.
 - That an output file is replaced whole or not at all, even after a kill, a power cut or a failing
   disk. A run that fails leaves the old file, unless the disk fails just after it was replaced. The
-  message then says that the file has the new output (see NOTES.md).
+  message then says that the file has the new output.
 - That output which fails partway, as on a full disk, is noticed and gives exit code 3. If the reader
   of standard output leaves early, SIGPIPE ends the tool, which a shell reports as 141.
 - Wider damage, such as bursts and lost bytes. Random damage has about one chance in four billion of
