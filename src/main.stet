@@ -7,6 +7,7 @@ import io
 import system
 import ./degrees { Precision }
 import ./packed
+import ./route { Route }
 import ./stop_list
 
 // Packs delivery routes for a slow link, and unpacks them.
@@ -45,6 +46,11 @@ fn unreadable_input(e: io.Error) -> Failure { Failure { fault: :cannot_start, me
 
 fn unwritable_output(e: io.Error) -> Failure {
   Failure { fault: :lost_output, message: "couldn't write the output: {e}" }
+}
+
+fn refused_file(source: Path?, reason: Str) -> Failure {
+  name = if source is some(path) { "\"{path.display()}\": " } else { "" }
+  Failure { fault: :refused_input, message: "{name}the file was refused: {reason}" }
 }
 
 // All output goes through `write_output`, apart from the help.
@@ -136,11 +142,11 @@ fn unpack(source: Path?, target: Path?) fails Failure {
   claim before write_output(_, _) { packed.decode returned _ }
 
   file = read_input(source, target)
-  route = packed.decode(file) catch problem {
-    fail Failure { fault: :refused_input, message: "the file was refused: {problem.message}" }
-  }
+  write_output(target, stop_list.format(decode_route(source, file)))
+}
 
-  write_output(target, stop_list.format(route))
+fn decode_route(source: Path?, file: [u8]) -> Route fails Failure {
+  packed.decode(file) catch problem { fail refused_file(source, problem.message) }
 }
 
 // Packing drops digits for good, so this refuses an input that the output would replace.

@@ -3,6 +3,7 @@ import server/scenarios {
   CommandResult, check_all_or_nothing, check_concurrent, read_file, read_file_bytes, run_command,
   start_command, write_file,
 }
+import ./envelope
 
 const header = "label,latitude,longitude\n"
 const stops = header + "Depot,52.520008,13.404954\n\"Bakery, rear\",52.5203,13.40471\n"
@@ -49,8 +50,16 @@ test "a refused file gives no stops, and leaves the output as it was" with scena
     expect run_command("unpack -o stops.csv", input: file.replace("Depot", "Depoy"))
       == refusal(1, "the file was refused: it's damaged")
     expect run_command("unpack stops.csv")
-      == refusal(1, "the file was refused: it isn't a packed route")
+      == refusal(1, "\"stops.csv\": the file was refused: it isn't a packed route")
     expect read_file("stops.csv") == stops
+  })
+}
+
+test "unpack says that an update is one, and names it" with scenarios {
+  with_tool(() => {
+    write_file("1.psu", envelope.seal(:update, "any body"))
+    expect run_command("unpack 1.psu")
+      == refusal(1, "\"1.psu\": the file was refused: it's an update, not a packed route")
   })
 }
 

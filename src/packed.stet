@@ -20,7 +20,7 @@ import ./varint
 part proofs/packed
 
 pub fn encode(route: Route) -> List<u8> {
-  claim result == envelope.sealed(route_bytes(route))
+  claim result == envelope.sealed(:route, route_bytes(route))
 
   var body: List<u8> = [u8(route.precision)]
   for i, stop in route.stops {
@@ -29,17 +29,17 @@ pub fn encode(route: Route) -> List<u8> {
     put_stop(edit body, last_position(route.stops[..i]), stop)
   }
 
-  envelope.seal(body)
+  envelope.seal(:route, body)
 }
 
 // Returns the whole route, or fails.
 pub fn decode(file: [u8]) -> Route fails Problem {
-  claim if succeeds { file == envelope.sealed(route_bytes(result)) }
+  claim if succeeds { file == envelope.sealed(:route, route_bytes(result)) }
   claim every route: Route {
-    if file == envelope.sealed(route_bytes(route)) { succeeds and result == route }
+    if file == envelope.sealed(:route, route_bytes(route)) { succeeds and result == route }
   }
 
-  read_route(envelope.open(file))
+  read_route(envelope.open(:route, file))
 }
 
 // Decoding undoes encoding, for a route of any length.
@@ -54,7 +54,7 @@ pub proof fn packs_again(file: [u8]) {
 pub proof fn cut_file_is_refused(route: Route, size: Size) {
   claim if size < encode(route).size { decode(encode(route)[..size]) fails _ }
 
-  if size < encode(route).size { envelope.size_is_checked(encode(route), size) }
+  if size < encode(route).size { envelope.size_is_checked(:route, encode(route), size) }
 }
 
 // A packed file isn't accepted with one byte changed, or with more bytes after it.
@@ -69,10 +69,10 @@ pub proof fn damaged_file_is_refused(route: Route, damaged: [u8], at: Size, byte
 
   file = encode(route)
   if at < file.size and damaged == file.with_item_at(at, byte) {
-    envelope.each_byte_is_checked(file, damaged, at, byte)
+    envelope.each_byte_is_checked(:route, file, damaged, at, byte)
   }
 
-  if damaged.starts_with(file) { envelope.size_is_checked(damaged, file.size) }
+  if damaged.starts_with(file) { envelope.size_is_checked(:route, damaged, file.size) }
 }
 
 // A smaller change never takes more bytes, and one of up to 63 steps takes a single byte.

@@ -48,7 +48,7 @@ table BadBody           | bytes: [u8] {
 }
 
 test "a good envelope around a bad body is refused" {
-  expect decode(envelope.seal(each(BadBody.all).bytes)) fails :damaged
+  expect decode(envelope.seal(:route, each(BadBody.all).bytes)) fails :damaged
 }
 
 // The proofs stop at one damaged byte. A noisy link tends to damage several in a row.
