@@ -26,3 +26,21 @@ pub fn route_of(sketches: [Sketch], precision: Precision) -> Route {
 
   Route { precision, stops }
 }
+
+// A route with a stop for each letter. The same letter is always the same stop.
+pub fn lettered(letters: Str, precision: Precision = 5) -> Route {
+  stops = letters.bytes.map(letter => Stop {
+    label: Label("{Char(letter)}"),
+    latitude: Int(letter) % 90,
+    longitude: -Int(letter) % 180,
+  })
+
+  Route { precision, stops }
+}
+
+// There are few of these, so generated routes repeat their stops and share them with each other.
+pub type Letter = u8 where 'a' <= it <= 'f'
+
+pub fn spelled(letters: [Letter], precision: Precision) -> Route {
+  lettered(letters.map(letter => "{Char(letter)}").join(""), precision)
+}
