@@ -22,6 +22,13 @@ part proofs/packed
 pub fn encode(route: Route) -> List<u8> {
   claim result == envelope.sealed(:route, route_bytes(route))
 
+  envelope.seal(:route, encode_body(route))
+}
+
+// The inside of a packed file. An update holds the stops that it adds in this layout too.
+pub fn encode_body(route: Route) -> List<u8> {
+  claim result == route_bytes(route)
+
   var body: List<u8> = [u8(route.precision)]
   for i, stop in route.stops {
     invariant body == [u8(route.precision)] + stops_bytes(route.stops[..i])
@@ -29,7 +36,7 @@ pub fn encode(route: Route) -> List<u8> {
     put_stop(edit body, last_position(route.stops[..i]), stop)
   }
 
-  envelope.seal(:route, body)
+  body
 }
 
 // Returns the whole route, or fails.
@@ -39,7 +46,7 @@ pub fn decode(file: [u8]) -> Route fails Problem {
     if file == envelope.sealed(:route, route_bytes(route)) { succeeds and result == route }
   }
 
-  read_route(envelope.open(:route, file))
+  decode_body(envelope.open(:route, file))
 }
 
 // Decoding undoes encoding, for a route of any length.
@@ -86,7 +93,9 @@ pub proof fn smaller_change_is_no_longer(previous: Steps, near: Steps, far: Step
 
 // ## The route
 
-spec fn route_bytes(route: Route) -> List<u8> { [u8(route.precision)] + stops_bytes(route.stops) }
+pub spec fn route_bytes(route: Route) -> List<u8> {
+  [u8(route.precision)] + stops_bytes(route.stops)
+}
 
 spec fn stops_bytes(stops: [Stop]) -> List<u8> {
   if stops.size == 0 { return [] }
@@ -94,7 +103,7 @@ spec fn stops_bytes(stops: [Stop]) -> List<u8> {
   stops_bytes(earlier) + stop_bytes(last_position(earlier), stops[stops.size - 1])
 }
 
-fn read_route(body: [u8]) -> Route fails Problem {
+pub fn decode_body(body: [u8]) -> Route fails Problem {
   claim if succeeds { body == route_bytes(result) }
   claim every route: Route {
     if body == route_bytes(route) { succeeds and result == route }
@@ -222,6 +231,6 @@ fn read_change(edit input: Cursor, previous: Steps) -> Steps fails Problem {
 }
 
 // The envelope has shown that the body is all there, so a number that runs off its end is damage.
-fn read_number(edit input: Cursor) -> u64 fails Problem {
+pub fn read_number(edit input: Cursor) -> u64 fails Problem {
   varint.read(edit input) catch _ { fail :damaged }
 }
