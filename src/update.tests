@@ -1,6 +1,7 @@
+import random
 import ./changes { Run }
 import ./degrees { Precision }
-import ./route { Stop }
+import ./route { Label, Stop }
 import ./samples { Letter, Sketch, lettered, route_of, spelled }
 
 test "the fingerprint is the CRC-64 of a packed file's body" {
@@ -80,4 +81,93 @@ test "an update that doesn't make the route that it promises is refused" {
   })
 
   expect apply(day, file) fails :unreadable(:damaged)
+}
+
+// ## Sizes
+
+// Each number has a label of its own. Odd and even ones are in opposite corners of the map, where
+// their coordinates cost the most.
+fn far_stop(number: Int) -> Stop {
+  side = if number % 2 == 0 { 1 } else { -1 }
+  Stop { label: Label("{number}"), latitude: side * 9_000_000, longitude: side * 18_000_000 }
+}
+
+fn depot_round(count: Size) -> Route {
+  Route { precision: 5, stops: List.filled_by(count, i => far_stop(i % (count - 1))) }
+}
+
+// Any numbers will do here, since `make_change` wraps them into the route.
+type Change =
+  | add(at: u16)
+  | relabel(at: u16)
+  | shift(at: u16)
+  | drop(at: u16, count: u8)
+  | move(at: u16, count: u8, to: u16)
+
+// Returns the bytes that the ticket allows for this change. `unused` is no stop's number.
+fn make_change(edit stops: List<Stop>, change: Change, unused: Int) -> Int {
+  match change {
+    :add(at) => {
+      stops.insert(Int(at) % (stops.size + 1), far_stop(unused))
+      20 + far_stop(unused).label.size
+    }
+    _ if stops.is_empty() => 0
+    :relabel(at) => {
+      stops[Int(at) % stops.size].label = far_stop(unused).label
+      20 + far_stop(unused).label.size
+    }
+    :shift(at) => {
+      edit stop = stops[Int(at) % stops.size]
+      stop.latitude = -stop.latitude
+      20 + stop.label.size
+    }
+    :drop(at, count) => {
+      _ = cut_run(edit stops, at, count)
+      20
+    }
+    :move(at, count, to) => {
+      run = cut_run(edit stops, at, count)
+      place = Int(to) % (stops.size + 1)
+      stops = stops[..place] + run + stops[place..]
+      20
+    }
+  }
+}
+
+fn cut_run(edit stops: List<Stop>, at: u16, count: u8) -> List<Stop> {
+  start = Int(at) % stops.size
+  end = min(start + 1 + count, stops.size)
+  run = copy stops[start..end]
+  stops.remove_range(start, end)
+  run
+}
+
+test "an update takes 40 bytes, and 20 for each change, and the new labels" (script: List<Change>) {
+  old_route = depot_round(600)
+  var stops = copy old_route.stops, allowed = 40
+  for i, change in script { allowed += make_change(edit stops, change, 1000 + i) }
+
+  new_route = Route { precision: 5, stops }
+  file = diff(old_route, new_route)
+  expect file.size <= allowed
+  expect apply(old_route, file) == new_route
+}
+
+test "a new order takes 40 bytes, and 4 for each stop" {
+  old_route = depot_round(each(2, 3, 130, 10_000))
+  var stops = copy old_route.stops, rng = random.new(1)
+  if each(true, false) { rng.shuffle(edit stops) } else { stops.reverse() }
+  new_route = Route { precision: 5, stops }
+  file = diff(old_route, new_route)
+  expect file.size <= 40 + 4 * stops.size
+  expect apply(old_route, file) == new_route
+}
+
+test "an update stays near the new file's size, even where reusing stops would cost more" {
+  stops = List.filled_by(2000, i => Stop { label: "", latitude: i, longitude: 0 })
+  old_route = Route { precision: 5, stops: stops.filter(stop => stop.latitude % 2 == 0) }
+  new_route = Route { precision: 5, stops }
+  file = diff(old_route, new_route)
+  expect file.size <= packed.encode(new_route).size + 40
+  expect apply(old_route, file) == new_route
 }
