@@ -1,5 +1,6 @@
 // routepack pack [FILE] [-o OUT] [-p PLACES]
 // routepack unpack [FILE] [-o OUT]
+// routepack diff OLD NEW [-o OUT]
 //
 // Each command converts its whole input before it writes anything.
 import cli
@@ -9,11 +10,13 @@ import ./degrees { Precision }
 import ./packed
 import ./route { Route }
 import ./stop_list
+import ./update
 
 // Packs delivery routes for a slow link, and unpacks them.
 type Command =
   | pack(Pack)      // turn a CSV list of label,latitude,longitude into a packed file
   | unpack(Unpack)  // check a packed file, and turn it back into a list
+  | diff(Diff)      // write a small update that turns one packed file into another
 
 data Pack {
   file: cli.FileOrDash?,     // the list of stops (default: standard input)
@@ -26,6 +29,12 @@ data Unpack {
   out: cli.FileOrDash?,   // where to write the list of stops (default: standard output)
 }
 
+data Diff {
+  old_file: cli.File,    // the packed file that the handheld has
+  new_file: cli.File,    // the packed file that it should have
+  out: cli.FileOrDash?,  // where to write the update (default: standard output)
+}
+
 Command is cli.Cli
 
 Pack is cli.Cli {
@@ -33,6 +42,7 @@ Pack is cli.Cli {
 }
 
 Unpack is cli.Cli { file as "FILE", out as "-o --out OUT" }
+Diff is cli.Cli { old_file as "OLD", new_file as "NEW", out as "-o --out OUT" }
 
 table Fault     | exit_code: u8 {
   refused_input | 1
@@ -99,6 +109,7 @@ spec fn Command.asks_for(self, source: Path?, input: [u8], target: Path?, output
       and target == options.out?.path()
       and packed.decode(input) returns route
       and output == stop_list.format(route)
+    :diff(_) => false
   }
 }
 
@@ -116,6 +127,7 @@ fn run(command: Command) fails Failure {
   match command {
     :pack(options) => pack(options.file?.path(), options.out?.path(), options.precision)
     :unpack(options) => unpack(options.file?.path(), options.out?.path())
+    :diff(options) => diff(options.old_file.path(), options.new_file.path(), options.out?.path())
   }
 }
 
@@ -123,13 +135,7 @@ fn pack(source: Path?, target: Path?, precision: Precision) fails Failure {
   // Nothing is written unless the whole list was accepted.
   claim before write_output(_, _) { stop_list.parse returned _ }
 
-  if Terminal.is_terminal(:output) and is_standard_output(target) {
-    fail Failure {
-      fault: :cannot_start,
-      message: "a packed route isn't text, so name a file with -o",
-    }
-  }
-
+  refuse_terminal(target, "a packed route")
   route = stop_list.parse(read_input(source, target), precision) catch stop_list.Mistake(mistake) {
     fail Failure { fault: :refused_input, message: "{mistake}" }
   }
@@ -143,6 +149,24 @@ fn unpack(source: Path?, target: Path?) fails Failure {
 
   file = read_input(source, target)
   write_output(target, stop_list.format(decode_route(source, file)))
+}
+
+fn diff(old_source: Path, new_source: Path, target: Path?) fails Failure {
+  refuse_terminal(target, "an update")
+  old_file = read_input(old_source, target)
+  new_file = read_input(new_source, target)
+  old_route = decode_route(old_source, old_file)
+  new_route = decode_route(new_source, new_file)
+  write_output(target, update.diff(old_route, new_route))
+}
+
+fn refuse_terminal(target: Path?, output_name: Str) fails Failure {
+  if Terminal.is_terminal(:output) and is_standard_output(target) {
+    fail Failure {
+      fault: :cannot_start,
+      message: "{output_name} isn't text, so name a file with -o",
+    }
+  }
 }
 
 fn decode_route(source: Path?, file: [u8]) -> Route fails Failure {

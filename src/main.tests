@@ -198,3 +198,105 @@ test "a reader that goes away ends the tool with 141" with scenarios {
     expect process.wait_for_exit(1m) == 141
   })
 }
+
+// ## Updates
+
+const morning = """
+  label,latitude,longitude
+  Depot,53.801277,-1.548567
+  "4 Mill Road, Leeds",53.820115,-1.570205
+  "18 Mill Road, Leeds",53.820342,-1.570611
+  Café Été,53.823904,-1.566018
+  7 Park Lane,53.826450,-1.561337
+  9 York Close,53.829001,-1.559990
+  Depot,53.801277,-1.548567
+
+  """
+
+const noon = """
+  label,latitude,longitude
+  Depot,53.801277,-1.548567
+  7 Park Lane,53.826450,-1.561337
+  9 York Close,53.829001,-1.559990
+  "Pickup ""B"", rear door",53.827775,-1.563125
+  "4 Mill Road, Leeds",53.820115,-1.570205
+  Café Été,53.823954,-1.566018
+  Depot,53.801277,-1.548567
+
+  """
+
+// The machine starts with two packed routes. 1.psu leads from morning to noon, and 2.psu back.
+fn with_updates(scene: fn()) {
+  scenarios.run(
+    main,
+    autostart: false,
+    files: [("morning.csv", morning), ("noon.csv", noon)],
+    () => {
+      expect run_command("pack morning.csv -o morning.psr") == CommandResult {}
+      expect run_command("pack noon.csv -o noon.psr") == CommandResult {}
+      expect run_command("diff morning.psr noon.psr -o 1.psu") == CommandResult {}
+      expect run_command("diff noon.psr morning.psr -o 2.psu") == CommandResult {}
+      scene()
+    },
+  )
+}
+
+fn refusal_of(name: Str, reason: Str) -> CommandResult {
+  refusal(1, "\"{name}\": the file was refused: {reason}")
+}
+
+test "diff writes the update from its first file to its second, and always the same one"
+    with scenarios {
+  with_updates(() => {
+    route = packed.decode(bytes_of("morning.psr"))
+    expect packed.encode(update.apply(route, bytes_of("1.psu"))) == bytes_of("noon.psr")
+    expect run_command("diff morning.psr noon.psr -o again.psu") == CommandResult {}
+    expect bytes_of("again.psu") == bytes_of("1.psu")
+  })
+}
+
+test "diff names the file that it refuses, and writes nothing" with scenarios {
+  (name, reason) = each(
+    ("cut.psr", "it's cut short, or its header is damaged"),
+    ("damaged.psr", "it's damaged"),
+    ("1.psu", "it's an update, not a packed route"),
+    ("noon.csv", "it isn't a packed route"),
+  )
+
+  inputs = each("{name} noon.psr", "noon.psr {name}")
+  with_updates(() => {
+    write_file("cut.psr", bytes_of("noon.psr")[..50])
+    write_file("damaged.psr", bytes_of("noon.psr").replace("Park", "Pork"))
+    expect run_command("diff {inputs}") == refusal_of(name, reason)
+    expect run_command("diff {inputs} -o out") == refusal_of(name, reason)
+    expect read_file_bytes("out") is none
+  })
+}
+
+test "diff takes just two named files, and no precision" with scenarios {
+  arguments = each(
+    "",
+    "noon.psr",
+    "- noon.psr",
+    "noon.psr -",
+    "-- noon.psr -",
+    "noon.psr noon.psr noon.psr",
+    "noon.psr noon.psr -p 5",
+  )
+  with_updates(() => {
+    done = run_command("diff {arguments}", input: bytes_of("noon.psr"))
+    expect done.exit_code == 2 and done.stdout == ""
+  })
+}
+
+test "diff writes neither to a terminal nor over an input" with scenarios {
+  input = each("morning.psr", "noon.psr")
+  with_updates(() => {
+    before = bytes_of(input)
+    expect run_command("diff morning.psr noon.psr", has_terminal: true)
+      == refusal(2, "an update isn't text, so name a file with -o")
+    expect run_command("diff morning.psr noon.psr -o {input}")
+      == refusal(2, "the output would replace the input")
+    expect bytes_of(input) == before
+  })
+}
