@@ -35,7 +35,7 @@ pub fn replacing(old_route: Route, new_route: Route) -> Changes {
 }
 
 // Returns none if a run goes past the end of the line, or a stop would be off the map.
-pub fn Changes.applied_to(self, old_route: Route) -> Route? {
+pub fn Changes.applied_to(self, take old_route: Route) -> Route? {
   line = old_route.stops + @added.stops
   var stops = List<Stop>()
   for run in @runs {

@@ -1,6 +1,7 @@
 // routepack pack [FILE] [-o OUT] [-p PLACES]
 // routepack unpack [FILE] [-o OUT]
 // routepack diff OLD NEW [-o OUT]
+// routepack apply ROUTE UPDATE... [-o OUT]
 //
 // Each command converts its whole input before it writes anything.
 import cli
@@ -12,11 +13,12 @@ import ./route { Route }
 import ./stop_list
 import ./update
 
-// Packs delivery routes for a slow link, and unpacks them.
+// Packs delivery routes for a slow link, unpacks them, and sends only what changed in them.
 type Command =
   | pack(Pack)      // turn a CSV list of label,latitude,longitude into a packed file
   | unpack(Unpack)  // check a packed file, and turn it back into a list
   | diff(Diff)      // write a small update that turns one packed file into another
+  | apply(Apply)    // apply updates to a packed file, in order, and write the result
 
 data Pack {
   file: cli.FileOrDash?,     // the list of stops (default: standard input)
@@ -35,6 +37,14 @@ data Diff {
   out: cli.FileOrDash?,  // where to write the update (default: standard output)
 }
 
+data Apply {
+  route: cli.File,       // the packed file to start from
+  updates: Updates,      // the updates, oldest first
+  out: cli.FileOrDash?,  // where to write the new packed file (default: standard output)
+}
+
+type Updates = List<cli.File> where it.size > 0
+
 Command is cli.Cli
 
 Pack is cli.Cli {
@@ -43,6 +53,7 @@ Pack is cli.Cli {
 
 Unpack is cli.Cli { file as "FILE", out as "-o --out OUT" }
 Diff is cli.Cli { old_file as "OLD", new_file as "NEW", out as "-o --out OUT" }
+Apply is cli.Cli { route as "ROUTE", updates as "UPDATE", out as "-o --out OUT" }
 
 table Fault     | exit_code: u8 {
   refused_input | 1
@@ -109,7 +120,7 @@ spec fn Command.asks_for(self, source: Path?, input: [u8], target: Path?, output
       and target == options.out?.path()
       and packed.decode(input) returns route
       and output == stop_list.format(route)
-    :diff(_) => false
+    :diff(_) | :apply(_) => false
   }
 }
 
@@ -128,6 +139,7 @@ fn run(command: Command) fails Failure {
     :pack(options) => pack(options.file?.path(), options.out?.path(), options.precision)
     :unpack(options) => unpack(options.file?.path(), options.out?.path())
     :diff(options) => diff(options.old_file.path(), options.new_file.path(), options.out?.path())
+    :apply(options) => apply(options.route.path(), options.updates, options.out?.path())
   }
 }
 
@@ -158,6 +170,21 @@ fn diff(old_source: Path, new_source: Path, target: Path?) fails Failure {
   old_route = decode_route(old_source, old_file)
   new_route = decode_route(new_source, new_file)
   write_output(target, update.diff(old_route, new_route))
+}
+
+fn apply(source: Path, updates: [cli.File], target: Path?) fails Failure {
+  refuse_terminal(target, "a packed route")
+  file = read_input(source, target)
+  update_files = read_updates(updates, target)
+  route = update.apply_all(decode_route(source, file), update_files) catch update.Refused(refused) {
+    fail refused_file(updates[refused.position].path(), refused.refusal.message())
+  }
+
+  write_output(target, packed.encode(route))
+}
+
+fn read_updates(updates: [cli.File], target: Path?) -> List<List<u8>> fails Failure {
+  updates.map(file => read_input(file.path(), target))
 }
 
 fn refuse_terminal(target: Path?, output_name: Str) fails Failure {

@@ -300,3 +300,90 @@ test "diff writes neither to a terminal nor over an input" with scenarios {
     expect bytes_of(input) == before
   })
 }
+
+test "a handheld catches up through several updates" with scenarios {
+  with_updates(() => {
+    expect run_command("apply morning.psr 1.psu 2.psu 1.psu -o got.psr") == CommandResult {}
+    expect bytes_of("got.psr") == bytes_of("noon.psr")
+    stdout = """
+      label,latitude,longitude
+      Depot,53.80128,-1.54857
+      7 Park Lane,53.82645,-1.56134
+      9 York Close,53.82900,-1.55999
+      "Pickup ""B"", rear door",53.82778,-1.56313
+      "4 Mill Road, Leeds",53.82012,-1.57021
+      Café Été,53.82395,-1.56602
+      Depot,53.80128,-1.54857
+
+      """
+
+    expect run_command("unpack got.psr") == CommandResult { stdout }
+  })
+}
+
+table Refused     | inputs: Str                     | at_fault: Str | reason: Str {
+  repeated        | "morning.psr 1.psu 1.psu"       | "1.psu"       | "it was already applied"
+  missed          | "morning.psr 1.psu 3.psu"       | "3.psu"       | "it was made from another route"
+  cut_update      | "morning.psr 1.psu cut.psu"     | "cut.psu"     | "it's cut short, or its header is damaged"
+  damaged_update  | "morning.psr damaged.psu 2.psu" | "damaged.psu" | "it's damaged"
+  damaged_route   | "damaged.psr 1.psu"             | "damaged.psr" | "it's damaged"
+  swapped         | "1.psu morning.psr"             | "1.psu"       | "it's an update, not a packed route"
+  route_as_update | "morning.psr noon.psr"          | "noon.psr"    | "it's a packed route, not an update"
+  list_as_update  | "morning.psr noon.csv"          | "noon.csv"    | "it isn't an update"
+}
+
+test "one refused file refuses the whole of apply, which names it" with scenarios {
+  refused = each(Refused.all)
+  with_updates(() => {
+    expect run_command("pack noon.csv -p 6 -o fine.psr") == CommandResult {}
+    expect run_command("diff morning.psr fine.psr -o 3.psu") == CommandResult {}
+    write_file("cut.psu", bytes_of("2.psu")[..30])
+    write_file("damaged.psu", bytes_of("1.psu").replace("rear", "roar"))
+    write_file("damaged.psr", bytes_of("morning.psr").replace("Park", "Pork"))
+    write_file("out", "yesterday's route")
+
+    expected = refusal_of(refused.at_fault, refused.reason)
+    expect run_command("apply {refused.inputs}") == expected
+    expect run_command("apply {refused.inputs} -o out") == expected
+    expect read_file("out") == "yesterday's route"
+  })
+}
+
+test "apply takes a named route and at least one named update, and no precision" with scenarios {
+  arguments = each(
+    "",
+    "morning.psr",
+    "- 1.psu",
+    "morning.psr -",
+    "noon.psr 2.psu -",
+    "morning.psr 1.psu -p 5",
+    "morning.psr 2.psu missing",
+  )
+  with_updates(() => {
+    done = run_command("apply {arguments}", input: bytes_of("1.psu"))
+    expect done.exit_code == 2 and done.stdout == ""
+  })
+}
+
+test "apply writes neither to a terminal nor over an input" with scenarios {
+  input = each("noon.psr", "2.psu", "1.psu")
+  with_updates(() => {
+    before = bytes_of(input)
+    expect run_command("apply noon.psr 2.psu 1.psu", has_terminal: true)
+      == refusal(2, "a packed route isn't text, so name a file with -o")
+    expect run_command("apply noon.psr 2.psu 1.psu -o {input}")
+      == refusal(2, "the output would replace the input")
+    expect bytes_of(input) == before
+  })
+}
+
+test "whatever fails, an update or an updated route is the old one or the new one" with scenarios {
+  command = each("diff noon.psr noon.psr -o 1.psu", "apply morning.psr 1.psu 2.psu -o noon.psr")
+  with_updates(() => check_all_or_nothing(command))
+}
+
+test "apply sees a whole update, even while diff replaces it" with scenarios {
+  with_updates(() => {
+    check_concurrent("diff morning.psr morning.psr -o 1.psu", "apply morning.psr 1.psu -o got.psr")
+  })
+}

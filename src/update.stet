@@ -16,6 +16,9 @@ pub fn Refusal.message(self) -> Str {
   }
 }
 
+// The first of several updates that was refused, counted from 0.
+pub data Refused { position: Size, refusal: Refusal }
+
 pub fn diff(old_route: Route, new_route: Route) -> List<u8> {
   old_fingerprint = fingerprint(old_route)
   new_fingerprint = fingerprint(new_route)
@@ -36,7 +39,7 @@ pub fn diff(old_route: Route, new_route: Route) -> List<u8> {
 }
 
 // Returns the whole new route, or fails.
-pub fn apply(route: Route, file: [u8]) -> Route fails Refusal {
+pub fn apply(take route: Route, file: [u8]) -> Route fails Refusal {
   update = update_file.decode(file) catch problem { fail :unreadable(problem) }
   met = fingerprint(route)
   if met != update.old_fingerprint {
@@ -46,6 +49,15 @@ pub fn apply(route: Route, file: [u8]) -> Route fails Refusal {
   updated = update.changes.applied_to(route) else fail :unreadable(:damaged)
   if fingerprint(updated) != update.new_fingerprint { fail :unreadable(:damaged) }
   updated
+}
+
+// Returns the route that the last update makes, or fails.
+pub fn apply_all(take route: Route, files: [List<u8>]) -> Route fails Refused {
+  for position, file in files {
+    route = apply(route, file) catch refusal { fail Refused { position, refusal } }
+  }
+
+  route
 }
 
 // This covers the precision, and every stop's label, position and place in the order.

@@ -83,6 +83,17 @@ test "an update that doesn't make the route that it promises is refused" {
   expect apply(day, file) fails :unreadable(:damaged)
 }
 
+test "a day's updates lead to its last route, unless one is missed" (day: List<List<Letter>>) {
+  routes = [lettered("start")] + day.map(letters => spelled(letters, 5))
+  files = List.filled_by(day.size, i => diff(routes[i], routes[i + 1]))
+  expect apply_all(routes[0], files) == routes[day.size]
+  for missed in 0..files.size - 1 {
+    if routes[missed] == routes[missed + 1] { continue }
+    expect apply_all(routes[0], files[..missed] + files[missed + 1..]) fails refused
+      and refused.position == missed
+  }
+}
+
 // ## Sizes
 
 // Each number has a label of its own. Odd and even ones are in opposite corners of the map, where
