@@ -68,8 +68,15 @@ for count in (3, 200_000):
     subprocess.run([PROGRAM, "pack", "stops.csv", "-o", "route.psr"], check=True)
     packed = Path("route.psr").read_bytes()
     without_last_stop = text.rindex(b"\nStop") + 1
+    subprocess.run([PROGRAM, "pack", "stops.csv", "-p", "0", "-o", "coarse.psr"], check=True)
+    subprocess.run([PROGRAM, "diff", "coarse.psr", "route.psr", "-o", "fine.psu"], check=True)
 
-    for arguments, whole in ((["pack", "stops.csv"], packed), (["unpack", "route.psr"], text)):
+    for arguments, whole in (
+        (["pack", "stops.csv"], packed),
+        (["unpack", "route.psr"], text),
+        (["diff", "coarse.psr", "route.psr"], Path("fine.psu").read_bytes()),
+        (["apply", "coarse.psr", "fine.psu"], packed),
+    ):
         size = len(whole)
         for room in (0, 1, size // 2, 65_536, without_last_stop, size - 1, size):
             check_standard_output(arguments, whole, room)

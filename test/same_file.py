@@ -14,10 +14,13 @@ from pathlib import Path
 PROGRAM = os.environ["PROGRAM"]
 LIST = b"label,latitude,longitude\nDepot,52.52001,13.40495\n"
 PACKED = subprocess.run([PROGRAM, "pack"], input=LIST, capture_output=True, check=True).stdout
+Path("route.psr").write_bytes(PACKED)
+UPDATE = subprocess.check_output([PROGRAM, "diff", "route.psr", "route.psr"])
+Path("same.psu").write_bytes(UPDATE)
 
 # These are pieces of a shell's command line, in which {} is the file's name.
-INPUTS = ["{}", "./{}", "{}.soft", "{}.hard", "< {}", "- < {}", "< {}.hard", "<> {}"]
-INPUTS += ["/dev/stdin < {}", "/dev/fd/3 3< {}"]
+NAMED_INPUTS = ["{}", "./{}", "{}.soft", "{}.hard", "/dev/stdin < {}", "/dev/fd/3 3< {}"]
+INPUTS = NAMED_INPUTS + ["< {}", "- < {}", "< {}.hard", "<> {}"]
 OUTPUTS = ["-o {}", "-o ./{}", "-o {}.soft", ">> {}", "1<> {}", ">> {}.hard", "-o - >> {}"]
 OUTPUTS += ["-o /dev/stdout >> {}"]
 
@@ -38,13 +41,20 @@ def run_with_files(arguments, data):
 
 
 failures = []
-for command, data, converted in (("pack", LIST, PACKED), ("unpack", PACKED, LIST)):
+for command, sources, data, converted in (
+    ("pack {}", INPUTS, LIST, PACKED),
+    ("unpack {}", INPUTS, PACKED, LIST),
+    ("diff {} ../route.psr", NAMED_INPUTS, PACKED, UPDATE),
+    ("diff ../route.psr {}", NAMED_INPUTS, PACKED, UPDATE),
+    ("apply {} ../same.psu", NAMED_INPUTS, PACKED, PACKED),
+    ("apply ../route.psr ../same.psu {} ../same.psu", NAMED_INPUTS, UPDATE, PACKED),
+):
     outcomes = {
         "in": (2, b"routepack: the output would replace the input\n", data, b""),
         "out": (0, b"", data, converted),
     }
-    for source, target, name in itertools.product(INPUTS, OUTPUTS, outcomes):
-        arguments = f"{command} {source.format('in')} {target.format(name)}"
+    for source, target, name in itertools.product(sources, OUTPUTS, outcomes):
+        arguments = f"{command.format(source.format('in'))} {target.format(name)}"
         outcome = run_with_files(arguments, data)
         if outcome != outcomes[name]:
             failures.append(f"{arguments}: {outcome}")

@@ -8,7 +8,11 @@ from pathlib import Path
 
 PROGRAM = os.environ["PROGRAM"]
 LIST = b"label,latitude,longitude\nDepot,52.52001,13.40495\n"
-REFUSAL = b"routepack: a packed route isn't text, so name a file with -o\n"
+BINARY_OUTPUTS = {
+    "pack stops.csv": "a packed route",
+    "diff route.psr route.psr": "an update",
+    "apply route.psr same.psu": "a packed route",
+}
 END = b"end of the run"
 
 
@@ -37,11 +41,15 @@ Path("stops.csv").write_bytes(LIST)
 # Being on a terminal doesn't stop a route from going elsewhere.
 for output in ("-o route.psr", "-o /dev/null", "> copy.psr", "-o /dev/stdout > copy.psr"):
     expect(f"pack stops.csv {output}", (0, b"", b""))
+expect("diff route.psr route.psr > same.psu", (0, b"", b""))
+expect("apply route.psr same.psu > copy.psr", (0, b"", b""))
 
-# Whatever the terminal is called, it gets a list and never a packed route.
+# Whatever the terminal is called, it gets a list and never a packed route or an update.
 os.symlink("/dev/stdout", "link")
 names = ("-", "/dev/stdout", "/dev/fd/1", "/dev/./stdout", "link", "$(tty)", "/dev/stderr 2>&1")
 for output in ("", *(f"-o {name}" for name in names)):
-    refusal = (2, b"", REFUSAL) if output.endswith("2>&1") else (2, REFUSAL, b"")
-    expect(f"pack stops.csv {output}", refusal)
+    for command, kind in BINARY_OUTPUTS.items():
+        message = f"routepack: {kind} isn't text, so name a file with -o\n".encode()
+        refusal = (2, b"", message) if output.endswith("2>&1") else (2, message, b"")
+        expect(f"{command} {output}", refusal)
     expect(f"unpack route.psr {output}", (0, b"", LIST))
