@@ -80,18 +80,18 @@ claim never uses Stdout except [write_output, cli.read, cli.report]
 
 fn main() -> u8 {
   // What's written is the whole input, converted as the command line asked.
-  claim read_input.calls.size <= 1 and write_output.calls.size <= 1
+  claim write_output.calls.size <= 1
   claim before write_output(target, output) {
-    any cli.read<Command>(_, _, _, _, _) returned command {
-      any read_input(source, _) returned input { command.asks_for(source, input, target, output) }
-    }
+    any cli.read<Command>(_, _, _, _, _) returned command { command.asks_for(target, output) }
   }
 
   // The exit code can be trusted, and a good input is never turned down.
   claim (result == 0) == (write_output returned _)
-  claim (result == 1) == (stop_list.parse failed _ or packed.decode failed _)
+  claim (result == 1)
+    == (stop_list.parse failed _ or packed.decode failed _ or update.apply_all failed _)
   claim (result == 3) == (stat_output failed _ or write_output failed _)
-  claim (result == 2) == not (read_input returned _ or stat_output failed _)
+  claim (result == 2)
+    == not (stop_list.parse called or packed.decode called or stat_output failed _)
   claim if result == 2 { had_reason_not_to_start() }
   claim before stop_list.parse(list, _) {
     any read_input(_, _) returned input { list == input }
@@ -99,6 +99,12 @@ fn main() -> u8 {
 
   claim before packed.decode(file) {
     any read_input(_, _) returned input { file == input }
+  }
+
+  claim before update.apply_all(route, files) {
+    last packed.decode returned decoded
+      and route == decoded
+      and any read_updates(_, _) returned inputs { files == inputs }
   }
 
   command = cli.read<Command>("routepack") catch e { return cli.report(e) }
@@ -109,18 +115,53 @@ fn main() -> u8 {
   0
 }
 
-// Whether the command names this source and this target, and `output` is what it makes of `input`.
-spec fn Command.asks_for(self, source: Path?, input: [u8], target: Path?, output: [u8]) -> Bool {
+// Whether the command names this target, and `output` is what it makes of the inputs that it names.
+spec fn Command.asks_for(self, target: Path?, output: [u8]) -> Bool {
   match self {
-    :pack(options) => source == options.file?.path()
-      and target == options.out?.path()
-      and stop_list.parse(input, options.precision) returns route
+    :pack(options) => target == options.out?.path() and is_packed_by(options, output)
+    :unpack(options) => target == options.out?.path() and is_unpacked_by(options, output)
+    :diff(options) => target == options.out?.path() and is_update_by(options, output)
+    :apply(options) => target == options.out?.path() and is_updated_by(options, output)
+  }
+}
+
+spec fn is_packed_by(options: Pack, output: [u8]) -> Bool {
+  any read_input(source, _) returned list {
+    source == options.file?.path()
+      and stop_list.parse(list, options.precision) returns route
       and output == packed.encode(route)
-    :unpack(options) => source == options.file?.path()
-      and target == options.out?.path()
-      and packed.decode(input) returns route
+  }
+}
+
+spec fn is_unpacked_by(options: Unpack, output: [u8]) -> Bool {
+  any read_input(source, _) returned file {
+    source == options.file?.path()
+      and packed.decode(file) returns route
       and output == stop_list.format(route)
-    :diff(_) | :apply(_) => false
+  }
+}
+
+spec fn is_update_by(options: Diff, output: [u8]) -> Bool {
+  any read_input(old_source, _) returned old_file {
+    any read_input(new_source, _) returned new_file {
+      old_source == options.old_file.path()
+        and new_source == options.new_file.path()
+        and packed.decode(old_file) returns old_route
+        and packed.decode(new_file) returns new_route
+        and output == update.diff(old_route, new_route)
+    }
+  }
+}
+
+spec fn is_updated_by(options: Apply, output: [u8]) -> Bool {
+  any read_input(source, _) returned file {
+    any read_updates(updates, _) returned update_files {
+      source == options.route.path()
+        and identical(updates, options.updates[..])
+        and packed.decode(file) returns route
+        and update.apply_all(route, update_files) returns updated
+        and output == packed.encode(updated)
+    }
   }
 }
 
@@ -146,6 +187,7 @@ fn run(command: Command) fails Failure {
 fn pack(source: Path?, target: Path?, precision: Precision) fails Failure {
   // Nothing is written unless the whole list was accepted.
   claim before write_output(_, _) { stop_list.parse returned _ }
+  claim read_input.calls.size <= 1
 
   refuse_terminal(target, "a packed route")
   route = stop_list.parse(read_input(source, target), precision) catch stop_list.Mistake(mistake) {
@@ -158,12 +200,17 @@ fn pack(source: Path?, target: Path?, precision: Precision) fails Failure {
 fn unpack(source: Path?, target: Path?) fails Failure {
   // Nothing is written unless the whole file was accepted.
   claim before write_output(_, _) { packed.decode returned _ }
+  claim read_input.calls.size <= 1
 
   file = read_input(source, target)
   write_output(target, stop_list.format(decode_route(source, file)))
 }
 
 fn diff(old_source: Path, new_source: Path, target: Path?) fails Failure {
+  // Nothing is written unless both files were accepted.
+  claim before write_output(_, _) { packed.decode.calls.size == 2 and packed.decode never failed }
+  claim read_input.calls.size <= 2
+
   refuse_terminal(target, "an update")
   old_file = read_input(old_source, target)
   new_file = read_input(new_source, target)
@@ -173,6 +220,9 @@ fn diff(old_source: Path, new_source: Path, target: Path?) fails Failure {
 }
 
 fn apply(source: Path, updates: [cli.File], target: Path?) fails Failure {
+  // Nothing is written unless every update was applied.
+  claim before write_output(_, _) { update.apply_all returned _ }
+
   refuse_terminal(target, "a packed route")
   file = read_input(source, target)
   update_files = read_updates(updates, target)
@@ -184,6 +234,13 @@ fn apply(source: Path, updates: [cli.File], target: Path?) fails Failure {
 }
 
 fn read_updates(updates: [cli.File], target: Path?) -> List<List<u8>> fails Failure {
+  claim if succeeds { result.size == updates.size }
+  claim if succeeds {
+    every i, file in updates {
+      any read_input(source, _) returned bytes { source == file.path() and bytes == result[i] }
+    }
+  }
+
   updates.map(file => read_input(file.path(), target))
 }
 
