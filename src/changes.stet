@@ -77,6 +77,8 @@ fn first_positions_of(stops: [Stop]) -> Map<Stop, Size> {
 }
 
 fn add_position(edit runs: List<Run>, position: Size) {
+  proved require position < 1 << 56  // This keeps a run's count within a Size.
+
   claim is_one_more(old runs, runs, position)
 
   if runs.last() is some(run) and run.start + run.count == position {

@@ -4,20 +4,29 @@
 //
 // The added stops are laid out like the inside of a packed file, so they begin with the precision.
 // Each run is its start and its count, as varints, and the runs go on to the end of the body.
+must not panic
+
 import cursor { Cursor }
 import leb128
 import ./changes { Changes, Run }
 import ./envelope { Problem }
 import ./packed
+import ./route { Route }
+
+part proofs/update_file
 
 pub data Update { old_fingerprint: u64, new_fingerprint: u64, changes: Changes }
 
 pub fn encode(update: Update) -> List<u8> {
+  claim result == envelope.sealed(:update, update_bytes(update))
+
   var body = List<u8>()
   body.put_le64(update.old_fingerprint)
   body.put_le64(update.new_fingerprint)
   cursor.put_length_prefixed(edit body, packed.encode_body(update.changes.added))
-  for run in update.changes.runs {
+  for i, run in update.changes.runs {
+    invariant body == head_bytes(update) + runs_bytes(update.changes.runs[..i])
+
     leb128.put(edit body, u64(run.start))
     leb128.put(edit body, u64(run.count))
   }
@@ -27,11 +36,36 @@ pub fn encode(update: Update) -> List<u8> {
 
 // Returns the whole update, or fails.
 pub fn decode(file: [u8]) -> Update fails Problem {
-  var input = cursor.new(envelope.open(:update, file))
-  old_fingerprint = input.le64() catch _ { fail :damaged }
-  new_fingerprint = input.le64() catch _ { fail :damaged }
-  added_size = read_size(edit input)
-  added = packed.decode_body(input.bytes(added_size) catch _ { fail :damaged })
+  claim if succeeds { file == envelope.sealed(:update, update_bytes(result)) }
+  claim every update: Update {
+    if file == envelope.sealed(:update, update_bytes(update)) { succeeds and result == update }
+  }
+
+  read_update(envelope.open(:update, file))
+}
+
+// ## The update
+
+pub spec fn update_bytes(update: Update) -> List<u8> {
+  head_bytes(update) + runs_bytes(update.changes.runs)
+}
+
+spec fn head_bytes(update: Update) -> List<u8> {
+  fingerprint_bytes(update.old_fingerprint)
+    + fingerprint_bytes(update.new_fingerprint)
+    + added_bytes(update.changes.added)
+}
+
+fn read_update(body: [u8]) -> Update fails Problem {
+  claim if succeeds { body == update_bytes(result) }
+  claim every update: Update {
+    if body == update_bytes(update) { succeeds and result == update }
+  }
+
+  var input = cursor.new(body)
+  old_fingerprint = read_fingerprint(edit input)
+  new_fingerprint = read_fingerprint(edit input)
+  added = read_added(edit input)
   Update {
     old_fingerprint,
     new_fingerprint,
@@ -39,18 +73,95 @@ pub fn decode(file: [u8]) -> Update fails Problem {
   }
 }
 
+// ## A fingerprint
+
+spec fn fingerprint_bytes(fingerprint: u64) -> List<u8> { fingerprint.le_bytes()[..] }
+
+fn read_fingerprint(edit input: Cursor) -> u64 fails Problem {
+  claim if succeeds { old input.rest == fingerprint_bytes(result) + input.rest }
+  claim every fingerprint: u64 {
+    if (old input.rest).starts_with(fingerprint_bytes(fingerprint)) {
+      succeeds and result == fingerprint
+    }
+  }
+
+  input.le64() catch _ { fail :damaged }
+}
+
+// ## The added stops
+
+spec fn added_bytes(added: Route) -> List<u8> {
+  leb128.encoding(packed.route_bytes(added).size) + packed.route_bytes(added)
+}
+
+fn read_added(edit input: Cursor) -> Route fails Problem {
+  claim if succeeds { old input.rest == added_bytes(result) + input.rest }
+  claim every added: Route {
+    if (old input.rest).starts_with(added_bytes(added)) { succeeds and result == added }
+  }
+
+  size = read_size(edit input)
+  packed.decode_body(input.bytes(size) catch _ { fail :damaged })
+}
+
+// ## The runs
+
+spec fn runs_bytes(runs: [Run]) -> List<u8> {
+  run = runs.last() else return []
+  runs_bytes(runs[..runs.size - 1]) + run_bytes(run)
+}
+
+spec fn run_bytes(run: Run) -> List<u8> { leb128.encoding(run.start) + leb128.encoding(run.count) }
+
 fn read_runs(bytes: [u8]) -> List<Run> fails Problem {
+  claim if succeeds { bytes == runs_bytes(result) }
+  claim every written: List<Run> {
+    if bytes == runs_bytes(written) { succeeds and result == written }
+  }
+
   var input = cursor.new(bytes), runs = List<Run>()
-  while not input.is_at_end() { runs.push(read_run(edit input)) }
+  while not input.is_at_end() {
+    invariant bytes == runs_bytes(runs) + input.rest
+    invariant every written: List<Run> {
+      if bytes == runs_bytes(written) { runs.is_prefix_of(written) }
+    }
+
+    prove every written: List<Run> {
+      if bytes == runs_bytes(written) {
+        runs.size < written.size and input.rest.starts_with(run_bytes(written[runs.size]))
+      }
+    } by {
+      next_run_follows(written, runs, input.rest)
+    }
+
+    runs.push(read_run(edit input))
+  }
+
+  prove every written: List<Run> {
+    if bytes == runs_bytes(written) { runs == written }
+  } by {
+    next_run_follows(written, runs, input.rest)
+  }
+
   runs
 }
 
 fn read_run(edit input: Cursor) -> Run fails Problem {
+  claim if succeeds { old input.rest == run_bytes(result) + input.rest }
+  claim every run: Run {
+    if (old input.rest).starts_with(run_bytes(run)) { succeeds and result == run }
+  }
+
   start = read_size(edit input)
   count = read_size(edit input)
   Run { start, count }
 }
 
 fn read_size(edit input: Cursor) -> Size fails Problem {
+  claim if succeeds { old input.rest == leb128.encoding(result) + input.rest }
+  claim every size: Size {
+    if (old input.rest).starts_with(leb128.encoding(size)) { succeeds and result == size }
+  }
+
   Size.of(packed.read_number(edit input)) else fail :damaged
 }

@@ -1,5 +1,5 @@
 import ./degrees { Precision }
-import ./route { Route, Stop }
+import ./route { Stop }
 import ./samples { Sketch, route_of }
 
 test "the layout, worked by hand" {
