@@ -16,6 +16,10 @@ pub data Changes { added: Route, runs: List<Run> }
 // Takes from the old route every stop that it can.
 pub fn between(old_route: Route, new_route: Route) -> Changes {
   claim result.leads(old_route, new_route)
+  claim result.runs.size <= new_route.stops.size
+  claim every stop in result.added.stops {
+    new_route.stops.has(stop) and not old_route.stops.has(stop)
+  }
 
   kept = old_route.stops
   first_positions = first_positions_of(kept)
@@ -23,7 +27,8 @@ pub fn between(old_route: Route, new_route: Route) -> Changes {
   for i, stop in new_route.stops {
     invariant are_within(kept.size + added.size, runs)
     invariant picked(kept + added, runs) == new_route.stops[..i]
-    invariant every extra in added { extra.is_on_map(new_route.precision) }
+    invariant every extra in added { new_route.stops.has(extra) and not kept.has(extra) }
+    invariant runs.size <= i
 
     // A stop may be repeated, as a depot is, so prefer the copy that carries the last run on.
     known = if kept.get(next) == stop { some(next) } else { first_positions.get(stop) }
@@ -70,6 +75,7 @@ pub fn Changes.applied_to(self, take old_route: Route) -> Route? {
 
 fn first_positions_of(stops: [Stop]) -> Map<Stop, Size> {
   claim every stop, position in result { stops.get(position) == stop }
+  claim every stop in stops { result.has(stop) }
 
   var positions = Map<Stop, Size>()
   for position, stop in stops { _ = positions.get_or_insert(stop, position) }
@@ -97,7 +103,7 @@ pub spec fn Changes.leads(self, old_route: Route, new_route: Route) -> Bool {
     and new_route.precision == @added.precision
 }
 
-spec fn are_within(size: Int, runs: [Run]) -> Bool {
+pub spec fn are_within(size: Int, runs: [Run]) -> Bool {
   every run in runs { run.start + run.count <= size }
 }
 

@@ -23,6 +23,10 @@ pub data Refused { position: Size, refusal: Refusal }
 
 pub fn diff(old_route: Route, new_route: Route) -> List<u8> {
   claim is_update(result, old_route, new_route)
+  claim result.size <= envelope.sealed(:route, packed.route_bytes(new_route)).size + 40
+  claim if old_route.stops.size <= 10_000 and is_permutation(new_route.stops, old_route.stops) {
+    result.size <= 40 + 4 * new_route.stops.size
+  }
 
   old_fingerprint = fingerprint(old_route)
   new_fingerprint = fingerprint(new_route)

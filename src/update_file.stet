@@ -20,6 +20,17 @@ pub data Update { old_fingerprint: u64, new_fingerprint: u64, changes: Changes }
 pub fn encode(update: Update) -> List<u8> {
   claim result == envelope.sealed(:update, update_bytes(update))
 
+  // What's added costs what it would in a packed file, and the rest is small.
+  spec added = update.changes.added
+  spec runs = update.changes.runs
+  claim if runs.size == 1 and runs[0].start <= 1 << 48 and runs[0].count <= 1 << 48 {
+    result.size <= envelope.sealed(:route, packed.route_bytes(added)).size + 40
+  }
+
+  claim if added.stops.size == 0 and changes.are_within(10_000, runs) {
+    result.size <= 40 + 4 * runs.size
+  }
+
   var body = List<u8>()
   body.put_le64(update.old_fingerprint)
   body.put_le64(update.new_fingerprint)
@@ -31,6 +42,9 @@ pub fn encode(update: Update) -> List<u8> {
     leb128.put(edit body, u64(run.count))
   }
 
+  proof short_runs_take_four_bytes(update.changes.runs)
+  proof varint_size(body.size)
+  proof one_run_is_small(update.changes.runs)
   envelope.seal(:update, body)
 }
 
