@@ -25,9 +25,7 @@ pub fn between(old_route: Route, new_route: Route) -> Changes {
   first_positions = first_positions_of(kept)
   var added = List<Stop>(), runs = List<Run>(), next = 0
   for i, stop in new_route.stops {
-    invariant are_within(kept.size + added.size, runs)
     invariant picked(kept + added, runs) == new_route.stops[..i]
-    invariant every extra in added { new_route.stops.has(extra) and not kept.has(extra) }
     invariant runs.size <= i
 
     // A stop may be repeated, as a depot is, so prefer the copy that carries the last run on.

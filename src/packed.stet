@@ -31,6 +31,7 @@ pub fn encode_body(route: Route) -> List<u8> {
 
   var body: List<u8> = [u8(route.precision)]
   for i, stop in route.stops {
+    // The body so far is that of the route so far.
     invariant body == [u8(route.precision)] + stops_bytes(route.stops[..i])
 
     put_stop(edit body, last_position(route.stops[..i]), stop)

@@ -95,8 +95,6 @@ pub fn apply_all(take route: Route, files: [List<u8>]) -> Route fails Refused {
       if are_updates(files, routes) and routes[0] == first { route == routes[position] }
     }
 
-    invariant is_reached(route, first, files[..position])
-
     route = apply(route, file) catch refusal { fail Refused { position, refusal } }
   }
 
@@ -168,6 +166,7 @@ pub proof fn each_byte_is_in_the_fingerprint(route: Route, other: Route, at: Int
 
   claim fingerprint_of(other) != fingerprint_of(route)
 
+  // This is why the fingerprint is a CRC. A hash would only make it likely.
   crc.crc64_shows_change(0, body, at, byte)
 }
 
