@@ -2,7 +2,7 @@
 
 Packs a delivery route into a small binary file for a slow link, and turns that file back into text.
 Every stop comes back within half a precision step of its true position, and a file that's cut short
-or damaged is refused.
+or damaged is refused. When a route changes, a small update can be sent in its place.
 
 Build it with `stet build -o routepack`. Then:
 
@@ -20,12 +20,38 @@ Build it with `stet build -o routepack`. Then:
     routepack: the file was refused: it's cut short, or its header is damaged
 
 `--precision` (or `-p`) is the number of decimal places of a degree to keep, from 0 to 16. The
-default is 5, whose step of 0.00001° is about a meter. Both commands read standard input if no file
-is named, and write to standard output if there's no `-o`.
+default is 5, whose step of 0.00001° is about a meter. `pack` and `unpack` read standard input if no
+file is named. Every command writes to standard output if there's no `-o`.
 
-The exit code is 0 for success, 1 if the list or the packed file was refused, 2 for a wrong command
-line or an input that can't be read, and 3 if the output couldn't be written. It's also 2 if the
-output is the input's own file, or if `pack` would print to a terminal.
+The exit code is 0 for success, 1 if a list, a packed file or an update was refused, 2 for a wrong
+command line or an input that can't be read, and 3 if the output couldn't be written. It's also 2 if
+the output is an input's own file, or if `pack`, `diff` or `apply` would print to a terminal.
+
+## Updates
+`diff OLD NEW` makes an update from two packed files. `apply ROUTE UPDATE...` applies updates in the
+order given, and writes the new packed file, byte for byte. Their inputs must be named files.
+
+    $ ./routepack diff morning.psr noon.psr -o 1.psu
+    $ ./routepack diff noon.psr evening.psr -o 2.psu
+    $ ./routepack apply morning.psr 1.psu 2.psu -o now.psr
+    $ ./routepack apply morning.psr 2.psu -o now.psr
+    routepack: "2.psu": the file was refused: it was made from another route
+    $ ./routepack apply morning.psr 1.psu 1.psu -o now.psr
+    routepack: "1.psu": the file was refused: it was already applied
+
+One refused update refuses the whole run, and nothing is written.
+
+Cancelling one of 150 addresses takes about 31 bytes. An update is never more than 40 bytes larger
+than NEW. For routes of up to 10,000 stops at 5 places, with no label repeated but a depot's at both
+ends, it takes at most:
+- 40 bytes, plus 20 for each change, plus the label of each stop that's added or edited. One change
+  is adding a stop, editing one, or dropping or moving a run of neighboring stops.
+- 40 bytes, plus 4 for each stop, for the same stops in a new order.
+
+**The odds.** An update knows its route by a 64-bit fingerprint of the precision and all the stops.
+Another route has about one chance in 18 billion billion (2^64) of passing for it. Random damage has
+about one in four billion (2^32) of getting past a checksum. A difference of one byte is always
+noticed, by either.
 
 ## Limits
 - A list that's cut short is still packed if it reads as a list, since it has no checksum and needn't
@@ -43,7 +69,7 @@ output is the input's own file, or if `pack` would print to a terminal.
   has the whole new output. A power cut may then bring the old file back.
 - A precision is a number of decimal places. Steps in meters, or ones such as 0.00025, aren't offered.
 - "Damaged" means by accident. A checksum doesn't stop someone who edits a file on purpose and works
-  the checksum out again.
+  the checksum out again. An update that's forged that way can also ask for any amount of memory.
 
 ## The text layout
 It's CSV in UTF-8. The header `label,latitude,longitude` comes first, and then a line for each stop.
@@ -53,7 +79,7 @@ It's CSV in UTF-8. The header `label,latitude,longitude` comes first, and then a
 - A coordinate is plain decimal degrees, such as `13` or `-33.8568`, with as many places as you like
   and no exponent. Latitudes are from -90 to 90, and longitudes from -180 to 180.
 
-## The binary layout
+## The layout of a packed file
 | Field | Bytes | |
 |-|-|-|
 | Mark and version | 4 | `PSR`, and then the byte 1 |
@@ -68,6 +94,20 @@ a change of up to 63 steps takes one byte, and one of up to 8,191 takes two.
 
 Each stop is rounded first, by itself, and the differences are taken afterward. They're whole numbers
 of steps, so adding them up is exact, and no error can build up.
+
+## The layout of an update
+| Field | Bytes | |
+|-|-|-|
+| Mark and version | 4 | `PSU`, and then the byte 1 |
+| Size | varint | of all the fields from here to the checksum |
+| Old and new fingerprints | 8 and 8 | CRC-64/XZ of that route's body, lowest byte first |
+| Added stops | varint, and a body | its size in bytes, and then a body with the new route's precision |
+| Each run | two varints | where it starts, counted from 0, and how many stops it has |
+| Checksum | 4 | as in a packed file |
+
+A body is a packed file's precision and stops. To apply an update, line up the old route's stops and
+then the added ones, and take each run from that line in turn. Coordinates are copied as whole numbers
+of steps, so nothing is rounded again. The result has to have the new fingerprint.
 
 ## What's proved
 The whole trip (src/trip.stet):
@@ -90,15 +130,28 @@ Packed files:
 - Each stop is stored as its change from the one before, and a smaller change in a coordinate never
   takes more bytes than a larger one. A hop from longitude 179 to -179 counts as a change of 358.
 
+Updates (src/update.stet):
+- For any two packed files, applying their update to the old one gives the bytes of the new one. Any
+  number of updates, each made from the route before, lead to exactly the last route.
+- `apply` gives a route only if every update was whole and was applied, in order.
+- An update is refused if it's cut anywhere, has bytes added at its end, or has any one byte changed.
+- An update is refused by a route that doesn't have its old fingerprint: as already applied if the
+  route has its new one, and otherwise as made from another route. Two routes whose bodies differ in
+  just one byte never share a fingerprint. Beyond that, it's a matter of the odds above.
+- An update is at most 40 bytes larger than the new file. For a new order of up to 10,000 stops, it's
+  at most 40 bytes, plus 4 for each stop.
+
 The commands:
-- Neither writes its output unless its whole input was accepted. It then writes once, to where the
-  command line said, and the output is that input's whole route, at the precision that was asked for.
+- None writes its output unless all of its input was accepted. It then writes once, to where the
+  command line said. The output is the input's whole route, at the precision that was asked for, or
+  the update from OLD to NEW, or ROUTE with each named update applied in order.
 - Apart from `--help`, a run that finishes exits with 0 just when that write succeeded, 1 just when
-  the input was refused, and 3 just when the output couldn't be looked at or written. So a good
-  input is never turned down once it has been read.
+  an input was refused, and 3 just when the output couldn't be looked at or written. So good
+  inputs are never turned down once they've all been read.
 - Exit code 2 is given only for a wrong command line, an input that can't be read, or an output that
-  was found to be the input or a terminal.
-- No input can make the code that reads or writes either layout panic.
+  was found to be an input or a terminal.
+- No input can make the code that reads or writes any of the layouts panic, or the code that makes
+  or applies an update.
 
 ## Where the proofs stop
 - They rely on Stet's libraries, and take the `csv` library's definition of a text's rows and cells.
@@ -109,7 +162,7 @@ The commands:
 
 ## What's only tested
 - That a valid command line is accepted, what its options are called, and the default precision.
-- Telling whether the output is the input's own file or a terminal, even by a link or a redirect.
+- Telling whether the output is an input's own file or a terminal, even by a link or a redirect.
 - That an output file is replaced whole or not at all, even after a kill, a power cut or a failing
   disk. A run that fails leaves the old file, unless the disk fails just after it was replaced. The
   message then says that the file has the new output.
@@ -117,7 +170,11 @@ The commands:
   of standard output leaves early, SIGPIPE ends the tool, which a shell reports as 141.
 - Wider damage, such as bursts and lost bytes. Random damage has about one chance in four billion of
   getting past the checksum.
-- Which way a tie is rounded, how many places are written, and the messages with their line numbers.
+- The limit of 20 bytes for each change, and the speed. `diff` and `apply` each take under a second on
+  250,000 stops, even if they're shuffled or all alike.
+- That a route which differs in a label, a step, its order or its precision is told apart.
+- Which way a tie is rounded, how many places are written, and the messages, with their line numbers,
+  file names and kinds of file.
 
 The built program is also checked against exact arithmetic in Python, at every precision and on up to
-250,000 stops.
+250,000 stops. Its updates are applied there too, from the layout above.
