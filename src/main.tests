@@ -199,6 +199,27 @@ test "a reader that goes away ends the tool with 141" with scenarios {
   })
 }
 
+// ## Exports
+
+test "pack finds its columns by name, and leaves the others out" with scenarios {
+  input = "kg, LON ,,Label,kg,Latitude,\n12,151.2153,x, Quay ,3,-33.8565,\n,151.2095,,,,-33.86,y\n"
+  with_tool(() => {
+    expect run_command("pack -p 3 -o quay.psr", input: input) == CommandResult {}
+    expect run_command("unpack quay.psr")
+      == CommandResult { stdout: header + " Quay ,-33.857,151.215\n,-33.860,151.210\n" }
+  })
+}
+
+test "an export with a column twice, or with a short row, is refused" with scenarios {
+  with_tool(() => {
+    expect run_command("pack", input: "label,lat,lng,Latitude\nDepot,53.8,-1.5,53.8\n")
+      == refusal(1, "line 1: the header has more than one latitude column (latitude or lat)")
+    input = "label,lat,lng,notes\nDepot,53.8,-1.5,\n7 Park Lane,53.82645,-1.56134\n"
+    expect run_command("pack", input: input)
+      == refusal(1, "line 3: expected 4 cells, as in the header, but found 3")
+  })
+}
+
 // ## Updates
 
 const morning = """

@@ -1,7 +1,8 @@
 // The text layout: CSV with a header, and then a line for each stop.
 //
-// The header is required, so that swapped columns and an input that never arrived are noticed.
+// The header says which column is which, and shows that the input arrived at all.
 import csv
+import ./columns { Columns }
 import ./degrees { Axis, Precision, Steps }
 import ./route { Label, Route, Stop }
 
@@ -15,7 +16,8 @@ pub type Problem =
   | not_utf8
   | bad_csv(csv.ErrorKind)
   | no_header
-  | wrong_cell_count(Int)
+  | bad_header(columns.Problem)
+  | wrong_cell_count(expected: Int, found: Int)
   | bad_label
   | bad_coordinate(Axis, degrees.Problem)
 
@@ -32,8 +34,9 @@ pub fn parse(input: [u8], precision: Precision) -> Route fails Mistake {
 
   text = input.utf8() else fail Mistake { line: first_invalid_line(input), problem: :not_utf8 }
   var rows = csv.reader(text, ',')
-  if not (next_row(edit rows) and rows.row.map(name => name.trim().lower_ascii()) == header) {
-    fail Mistake { line: rows.line, problem: :no_header }
+  if not next_row(edit rows) { fail Mistake { line: rows.line, problem: :no_header } }
+  layout = columns.find(rows.row) catch problem {
+    fail Mistake { line: rows.line, problem: :bad_header(problem) }
   }
 
   var stops = List<Stop>()
@@ -45,7 +48,7 @@ pub fn parse(input: [u8], precision: Precision) -> Route fails Mistake {
     invariant stop_rows(input)[stops.size..] == csv.table_of(rows.remaining(), ',')
     invariant are_stops_of(stops, stop_rows(input)[..stops.size], precision)
 
-    stop = parse_stop(rows.row, precision) catch problem {
+    stop = parse_stop(rows.row, layout, precision) catch problem {
       fail Mistake { line: rows.line, problem }
     }
 
@@ -106,17 +109,17 @@ fn next_row(edit rows: csv.Reader) -> Bool fails Mistake {
   rows.next() catch e { fail Mistake { line: e.line, problem: :bad_csv(e.kind) } }
 }
 
-fn parse_stop(cells: [Text], precision: Precision) -> Stop fails Problem {
+fn parse_stop(cells: [Text], layout: Columns, precision: Precision) -> Stop fails Problem {
   claim succeeds == is_stop_row(bytes_of(cells))
   claim if succeeds {
     result.is_on_map(precision) and is_stop_of(result, bytes_of(cells), precision)
   }
 
-  [label, latitude, longitude] = cells else fail :wrong_cell_count(cells.size)
+  if cells.size != layout.count { fail :wrong_cell_count(layout.count, cells.size) }
   Stop {
-    label: Label.of(label) else fail :bad_label,
-    latitude: parse_coordinate(latitude, :latitude, precision),
-    longitude: parse_coordinate(longitude, :longitude, precision),
+    label: Label.of(cells[layout.label]) else fail :bad_label,
+    latitude: parse_coordinate(cells[layout.latitude], :latitude, precision),
+    longitude: parse_coordinate(cells[layout.longitude], :longitude, precision),
   }
 }
 
@@ -205,8 +208,10 @@ fn Problem.message(self) -> Text {
   match self {
     :not_utf8 => "the text isn't UTF-8"
     :bad_csv(kind) => "{kind.message()}"
-    :no_header => "the list has to start with the header {header.join(",")}"
-    :wrong_cell_count(count) => "expected 3 cells ({header.join(",")}), but found {count}"
+    :no_header => "the list has to start with a header, such as {header.join(",")}"
+    :bad_header(problem) => problem.message()
+    :wrong_cell_count(expected, found) =>
+      "expected {expected} cells, as in the header, but found {found}"
     :bad_label => "the label has a line break or another control character"
     :bad_coordinate(axis, :not_a_number) =>
       "the {axis.name} isn't a decimal number, such as -12.345"

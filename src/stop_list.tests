@@ -1,4 +1,5 @@
-import ./samples { Sketch, route_of }
+import random
+import ./samples { Piece, Sketch, route_of }
 
 const first_line = "label,latitude,longitude\n"
 
@@ -27,17 +28,40 @@ test "a spreadsheet's line endings, blank lines and spaces around numbers are al
 
 test "a header alone is a route with no stops" { expect parse(first_line, 5).stops.is_empty() }
 
-test "a list without the header is refused" {
-  expect refusal(each("", "Depot,1,2\n", "label,longitude,latitude\nDepot,1,2\n"))
-    == "line 1: the list has to start with the header label,latitude,longitude"
+test "a list without a header is refused" {
+  expect refusal("")
+    == "line 1: the list has to start with a header, such as label,latitude,longitude"
+  expect refusal("Depot,1,2\n") == "line 1: the header has no column called \"label\""
+}
+
+test "a wrong header is reported by its own line" {
+  expect refusal("\n\r\nlabel,lng\nDepot,1\n")
+    == "line 3: the header has no latitude column (latitude or lat)"
+}
+
+test "a coordinate goes by its column's name, and not its place" {
+  expect format(parse("label,longitude,latitude\nDepot,100,2\n", 0)) == first_line + "Depot,2,100\n"
+  expect refusal("label,longitude,latitude\nDepot,2,100\n")
+    == "line 2: the latitude isn't from -90 to 90"
+}
+
+test "a row's mistakes are reported as label, latitude, longitude, wherever those are" {
+  expect refusal("lng,lat,label\nx,x,\t\n")
+    == "line 2: the label has a line break or another control character"
+  expect refusal("lng,lat,label\n200,200,a\n") == "line 2: the latitude isn't from -90 to 90"
+}
+
+test "a row needs all of the header's cells, even those that aren't packed" {
+  start = "label,lat,lng,notes\nDepot,1,2,\"Ring\ntwice\"\n"
+  expect refusal(start + "a,1,2\n") == "line 4: expected 4 cells, as in the header, but found 3"
+  expect refusal(start + "a,1,2,,\n") == "line 4: expected 4 cells, as in the header, but found 5"
 }
 
 test "one bad line refuses the list, and is named" {
   start = first_line + "Depot,1,2\n\n"
-  expect refusal(start + "a,1\n")
-    == "line 4: expected 3 cells (label,latitude,longitude), but found 2"
+  expect refusal(start + "a,1\n") == "line 4: expected 3 cells, as in the header, but found 2"
   expect refusal(start + "a,52,5,13,4\n")
-    == "line 4: expected 3 cells (label,latitude,longitude), but found 5"
+    == "line 4: expected 3 cells, as in the header, but found 5"
   expect refusal(start + "a,,2\n") == "line 4: the latitude isn't a decimal number, such as -12.345"
   expect refusal(start + "a,91,2\n") == "line 4: the latitude isn't from -90 to 90"
   expect refusal(start + "a,1,-181\n") == "line 4: the longitude isn't from -180 to 180"
@@ -53,4 +77,23 @@ test "stray quotes can't merge two stops into one" {
 test "any route reads back from its text" (sketches: List<Sketch>, precision: Precision) {
   route = route_of(sketches, precision)
   expect parse(format(route), precision) == route
+}
+
+test "an export gives the same route as its plain list, with any other columns in any order" (
+  sketches: List<Sketch>,
+  others: List<List<Piece>>,
+  seed: u64,
+) {
+  fine = route_of(sketches, 7)
+  fillers = others.map(pieces => pieces.map(piece => piece.text).join(""))
+  var order = List.filled_by(3 + fillers.size, i => i), rng = random.new(seed)
+  rng.shuffle(edit order)
+
+  var export = "\u{feff}"
+  for i, row in csv.rows(format(fine), ',') {
+    cells = row + if i % 2 == 0 { fillers } else { fillers.reversed() }
+    csv.add_exact_row(edit export, order.map(position => cells[position]), ',', :crlf)
+  }
+
+  expect parse(export, 5) == parse(format(fine), 5)
 }
