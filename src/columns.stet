@@ -8,6 +8,10 @@ const longitude_names: List<Text> = ["longitude", "lon", "lng"]
 pub data Columns { count: Size, label: Size, latitude: Size, longitude: Size }
   where label < count and latitude < count and longitude < count
 
+pub fn Columns.is_packed(self, position: Int) -> Bool {
+  position == @label or position == @latitude or position == @longitude
+}
+
 pub type Column = label(name: Text) | coordinate(Axis)
 pub type Problem = missing(Column) | repeated(Column)
 

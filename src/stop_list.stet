@@ -5,6 +5,7 @@ import csv
 import ./columns { Columns }
 import ./degrees { Axis, Precision, Steps }
 import ./route { Label, Route, Stop }
+import ./stray_quotes
 
 part proofs/stop_list
 
@@ -20,6 +21,7 @@ pub type Problem =
   | wrong_cell_count(expected: Int, found: Int)
   | bad_label
   | bad_coordinate(Axis, degrees.Problem)
+  | hidden_stop
 
 // Reads a whole list, or fails at its first mistake. Each stop is rounded from its own text, so its
 // error doesn't depend on any other stop's.
@@ -35,9 +37,7 @@ pub fn parse(input: [u8], precision: Precision) -> Route fails Mistake {
   text = input.utf8() else fail Mistake { line: first_invalid_line(input), problem: :not_utf8 }
   var rows = csv.reader(text, ',')
   if not next_row(edit rows) { fail Mistake { line: rows.line, problem: :no_header } }
-  layout = columns.find(rows.row) catch problem {
-    fail Mistake { line: rows.line, problem: :bad_header(problem) }
-  }
+  layout = parse_header(rows.row) catch problem { fail Mistake { line: rows.line, problem } }
 
   var stops = List<Stop>()
   while next_row(edit rows) {
@@ -109,6 +109,12 @@ fn next_row(edit rows: csv.Reader) -> Bool fails Mistake {
   rows.next() catch e { fail Mistake { line: e.line, problem: :bad_csv(e.kind) } }
 }
 
+fn parse_header(cells: [Text]) -> Columns fails Problem {
+  layout = columns.find(cells) catch problem { fail :bad_header(problem) }
+  if stray_quotes.hide_a_stop(cells, layout) { fail :hidden_stop }
+  layout
+}
+
 fn parse_stop(cells: [Text], layout: Columns, precision: Precision) -> Stop fails Problem {
   claim succeeds == is_stop_row(bytes_of(cells))
   claim if succeeds {
@@ -116,11 +122,14 @@ fn parse_stop(cells: [Text], layout: Columns, precision: Precision) -> Stop fail
   }
 
   if cells.size != layout.count { fail :wrong_cell_count(layout.count, cells.size) }
-  Stop {
+  stop = Stop {
     label: Label.of(cells[layout.label]) else fail :bad_label,
     latitude: parse_coordinate(cells[layout.latitude], :latitude, precision),
     longitude: parse_coordinate(cells[layout.longitude], :longitude, precision),
   }
+
+  if stray_quotes.hide_a_stop(cells, layout) { fail :hidden_stop }
+  stop
 }
 
 fn parse_coordinate(cell: Str, axis: Axis, precision: Precision) -> Steps fails Problem {
@@ -217,5 +226,6 @@ fn Problem.message(self) -> Text {
       "the {axis.name} isn't a decimal number, such as -12.345"
     :bad_coordinate(axis, :out_of_range) =>
       "the {axis.name} isn't from -{axis.max_degrees} to {axis.max_degrees}"
+    :hidden_stop => "a quoted cell runs over another stop's line, so look for a stray quote"
   }
 }

@@ -97,3 +97,51 @@ test "an export gives the same route as its plain list, with any other columns i
 
   expect parse(export, 5) == parse(format(fine), 5)
 }
+
+// ## Line breaks in the columns that aren't packed
+
+const swallowed = "a quoted cell runs over another stop's line, so look for a stray quote"
+
+test "stray quotes in another column can't swallow stops, wherever it is" {
+  position = each(0..=3)
+  (opening, closing) = each(("\"", "\""), ("\"Ring, then wait", "12\""))
+  (first, last) = each((1, 2), (1, 4), (3, 4))
+  line_ending = each("\n", "\r\n", "\n\n")
+  var lines = List<Text>()
+  for i in 0..=4 {
+    var cells: List<Text> = if i == 0 { ["lng", "label", "lat"] } else { ["-100.{i}", "a", "{i}"] }
+    cells.insert(position, if i == first { opening } else if i == last { closing } else { "x" })
+    lines.push(cells.join(","))
+  }
+
+  expect refusal(lines.join(line_ending))
+    == "line {1 + first * line_ending.count("\n")}: {swallowed}"
+}
+
+test "a stray quote in the header can't swallow the first stop" {
+  expect refusal("label,lat,lng,\"notes\nDepot,1,2,12\"\nQuay,3,4,\n") == "line 1: {swallowed}"
+}
+
+test "a swallowed stop is noticed even if the line with the closing quote has no coordinates" {
+  expect refusal("label,lat,lng,notes\na,1,2,\"x\nb,3,4,\nc,,,12\"\n") == "line 2: {swallowed}"
+}
+
+test "a note or a column's name may have line breaks, commas and numbers" {
+  note = each(
+    "\n",
+    "Ring twice\r\nthen wait",
+    "Ring, knock, wait, call\nthen leave it, sign, note it, and go\n",
+    "Gate codes\n1,2,3",
+    "Order numbers\n481,482,483,484",
+    "Quay,3,4,on one line",
+  )
+
+  expected = first_line + "Depot,1,2\n"
+  expect format(parse("label,lat,lng,\"{note}\"\nDepot,1,2,\"{note}\"\n", 0)) == expected
+  expect format(parse("\"{note}\",label,lat,lng\n\"{note}\",Depot,1,2\n", 0)) == expected
+}
+
+test "a line break in the spaces around a coordinate or a name is allowed" {
+  expect format(parse("\"label\n\",latitude,longitude\na,\"\n1\",\"2\r\n\"\n", 0))
+    == first_line + "a,1,2\n"
+}
