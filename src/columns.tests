@@ -1,4 +1,6 @@
-fn find_in(header: Str) -> Columns { find(header.split(',').map(name => "{name}")) }
+fn find_in(header: Str, label_name: LabelName = default_label) -> Columns {
+  find(header.split(',').map(name => "{name}"), label_name)
+}
 
 fn refusal(header: Str) -> Text {
   _ = find_in(header) catch problem { return problem.message() }
@@ -33,4 +35,16 @@ test "of several wrong columns, it's the first of label, latitude and longitude"
   expect find_in("label,label") fails :repeated(:label("label"))
   expect find_in("lng,lon,label") fails :missing(:coordinate(:latitude))
   expect find_in("label,lat,lat") fails :repeated(:coordinate(:latitude))
+}
+
+test "with another name for the label, a column called label is just another column" {
+  expect find_in("label,lat, ADDRESS,lng,Label", each("address", " Address\t"))
+    == Columns { count: 5, label: 2, latitude: 1, longitude: 3 }
+  expect find_in("label,lat,lng", "Customer") fails :missing(:label("Customer"))
+  expect find_in("to,lat,lng,To", "to") fails :repeated(:label("to"))
+}
+
+test "only ASCII capitals, and spaces at the ends, are ignored in a name" {
+  expect find_in("Arrêt à,lat,lng", "ARRêT à").label == 0
+  expect find_in("Arrêt à,lat,lng", each("ARRÊT à", "Arrêt  à", "Arrêt")) fails :missing(:label(_))
 }

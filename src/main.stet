@@ -1,4 +1,4 @@
-// routepack pack [FILE] [-o OUT] [-p PLACES]
+// routepack pack [FILE] [-o OUT] [-p PLACES] [--label NAME]
 // routepack unpack [FILE] [-o OUT]
 // routepack diff OLD NEW [-o OUT]
 // routepack apply ROUTE UPDATE... [-o OUT]
@@ -7,6 +7,7 @@
 import cli
 import io
 import system
+import ./columns { LabelName, default_label }
 import ./degrees { Precision }
 import ./packed
 import ./route { Route }
@@ -15,15 +16,16 @@ import ./update
 
 // Packs delivery routes for a slow link, unpacks them, and sends only what changed in them.
 type Command =
-  | pack(Pack)      // turn a CSV list of label,latitude,longitude into a packed file
+  | pack(Pack)      // turn a CSV list's label, latitude and longitude columns into a packed file
   | unpack(Unpack)  // check a packed file, and turn it back into a list
   | diff(Diff)      // write a small update that turns one packed file into another
   | apply(Apply)    // apply updates to a packed file, in order, and write the result
 
 data Pack {
-  file: cli.FileOrDash?,     // the list of stops (default: standard input)
-  out: cli.FileOrDash?,      // where to write the packed file (default: standard output)
-  precision: Precision = 5,  // decimal places of a degree to keep, where 5 is about a meter
+  file: cli.FileOrDash?,             // the list of stops (default: standard input)
+  out: cli.FileOrDash?,              // where to write the packed file (default: standard output)
+  precision: Precision = 5,          // decimal places of a degree to keep, where 5 is about a meter
+  label: LabelName = default_label,  // the column that has the labels
 }
 
 data Unpack {
@@ -48,7 +50,10 @@ type Updates = List<cli.File> where it.size > 0
 Command is cli.Cli
 
 Pack is cli.Cli {
-  file as "FILE", out as "-o --out OUT", precision as "-p --precision PLACES"
+  file as "FILE",
+  out as "-o --out OUT",
+  precision as "-p --precision PLACES",
+  label as "--label NAME"
 }
 
 Unpack is cli.Cli { file as "FILE", out as "-o --out OUT" }
@@ -93,7 +98,7 @@ fn main() -> u8 {
   claim (result == 2)
     == not (stop_list.parse called or packed.decode called or stat_output failed _)
   claim if result == 2 { had_reason_not_to_start() }
-  claim before stop_list.parse(list, _) {
+  claim before stop_list.parse(list, _, _) {
     any read_input(_, _) returned input { list == input }
   }
 
@@ -128,7 +133,7 @@ spec fn Command.asks_for(self, target: Path?, output: [u8]) -> Bool {
 spec fn is_packed_by(options: Pack, output: [u8]) -> Bool {
   any read_input(source, _) returned list {
     source == options.file?.path()
-      and stop_list.parse(list, options.precision) returns route
+      and stop_list.parse(list, options.precision, options.label) returns route
       and output == packed.encode(route)
   }
 }
@@ -177,20 +182,22 @@ spec fn had_reason_not_to_start() -> Bool {
 
 fn run(command: Command) fails Failure {
   match command {
-    :pack(options) => pack(options.file?.path(), options.out?.path(), options.precision)
+    :pack(options) =>
+      pack(options.file?.path(), options.out?.path(), options.precision, options.label)
     :unpack(options) => unpack(options.file?.path(), options.out?.path())
     :diff(options) => diff(options.old_file.path(), options.new_file.path(), options.out?.path())
     :apply(options) => apply(options.route.path(), options.updates, options.out?.path())
   }
 }
 
-fn pack(source: Path?, target: Path?, precision: Precision) fails Failure {
+fn pack(source: Path?, target: Path?, precision: Precision, label_name: LabelName) fails Failure {
   // Nothing is written unless the whole list was accepted.
   claim before write_output(_, _) { stop_list.parse returned _ }
   claim read_input.calls.size <= 1
 
   refuse_terminal(target, "a packed route")
-  route = stop_list.parse(read_input(source, target), precision) catch stop_list.Mistake(mistake) {
+  list = read_input(source, target)
+  route = stop_list.parse(list, precision, label_name) catch stop_list.Mistake(mistake) {
     fail Failure { fault: :refused_input, message: "{mistake}" }
   }
 

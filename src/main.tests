@@ -220,6 +220,64 @@ test "an export with a column twice, or with a short row, is refused" with scena
   })
 }
 
+const export = "Order,Address,Lng,Lat,Notes\r\n"
+  + "481201,\"4 Mill Road, Leeds\",-1.570205,53.820115,\"Ring twice, then \"\"wait\"\"\"\r\n"
+  + "481202,Café Été,-1.566018,53.823904,\r\n"
+  + ",Depot,-1.548567,53.801277,Back by 17:00\r\n"
+
+test "--label names the label's column, and the export packs as its plain list does"
+    with scenarios {
+  stdout = """
+    label,latitude,longitude
+    "4 Mill Road, Leeds",53.82012,-1.57021
+    Café Été,53.82390,-1.56602
+    Depot,53.80128,-1.54857
+
+    """
+
+  with_tool(() => {
+    write_file("export.csv", export)
+    expect run_command("pack export.csv --label address -o export.psr") == CommandResult {}
+    expect run_command("unpack export.psr") == CommandResult { stdout }
+    expect run_command("pack -o plain.psr", input: stdout) == CommandResult {}
+    expect bytes_of("export.psr") == bytes_of("plain.psr")
+  })
+}
+
+test "a list without the column that --label names is refused" with scenarios {
+  with_tool(() => {
+    expect run_command("pack --label customer", input: "label,lat,lng\nDepot,53.8,-1.5\n")
+      == refusal(1, "line 1: the header has no column called \"customer\"")
+    expect run_command("pack --label customer") == refusal(
+      1,
+      "line 1: the list has to start with a header, such as customer,latitude,longitude",
+    )
+  })
+}
+
+test "--label can't be blank or a coordinate's name, and is only for pack" with scenarios {
+  command = each(
+    "pack --label",
+    "pack --label=",
+    "pack --label ' \t'",
+    "pack --label '\u{a0}'",
+    "pack --label latitude",
+    "pack --label Lat",
+    "pack --label LONGITUDE",
+    "pack --label ' lon '",
+    "pack --label lng",
+    "unpack route.psr --label label",
+    "diff route.psr route.psr --label label",
+    "apply route.psr same.psu --label label",
+  )
+
+  with_tool(() => {
+    expect run_command("diff route.psr route.psr -o same.psu") == CommandResult {}
+    done = run_command(command, input: "label,lat,lng,\nDepot,53.8,-1.5,\n")
+    expect done.exit_code == 2 and done.stdout == "" and done.stderr.contains("--label")
+  })
+}
+
 // ## Updates
 
 const morning = """

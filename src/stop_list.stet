@@ -2,7 +2,7 @@
 //
 // The header says which column is which, and shows that the input arrived at all.
 import csv
-import ./columns { Columns }
+import ./columns { Columns, LabelName, default_label }
 import ./degrees { Axis, Precision, Steps }
 import ./route { Label, Route, Stop }
 import ./stray_quotes
@@ -16,7 +16,7 @@ pub data Mistake { line: Int, problem: Problem }
 pub type Problem =
   | not_utf8
   | bad_csv(csv.ErrorKind)
-  | no_header
+  | no_header(label_name: Text)
   | bad_header(columns.Problem)
   | wrong_cell_count(expected: Int, found: Int)
   | bad_label
@@ -25,7 +25,8 @@ pub type Problem =
 
 // Reads a whole list, or fails at its first mistake. Each stop is rounded from its own text, so its
 // error doesn't depend on any other stop's.
-pub fn parse(input: [u8], precision: Precision) -> Route fails Mistake {
+pub fn parse(input: [u8], precision: Precision, label_name: LabelName = default_label) -> Route
+    fails Mistake {
   claim never panics
   claim succeeds == is_list(input)
 
@@ -36,8 +37,13 @@ pub fn parse(input: [u8], precision: Precision) -> Route fails Mistake {
 
   text = input.utf8() else fail Mistake { line: first_invalid_line(input), problem: :not_utf8 }
   var rows = csv.reader(text, ',')
-  if not next_row(edit rows) { fail Mistake { line: rows.line, problem: :no_header } }
-  layout = parse_header(rows.row) catch problem { fail Mistake { line: rows.line, problem } }
+  if not next_row(edit rows) {
+    fail Mistake { line: rows.line, problem: :no_header(label_name) }
+  }
+
+  layout = parse_header(rows.row, label_name) catch problem {
+    fail Mistake { line: rows.line, problem }
+  }
 
   var stops = List<Stop>()
   while next_row(edit rows) {
@@ -109,8 +115,8 @@ fn next_row(edit rows: csv.Reader) -> Bool fails Mistake {
   rows.next() catch e { fail Mistake { line: e.line, problem: :bad_csv(e.kind) } }
 }
 
-fn parse_header(cells: [Text]) -> Columns fails Problem {
-  layout = columns.find(cells) catch problem { fail :bad_header(problem) }
+fn parse_header(cells: [Text], label_name: LabelName) -> Columns fails Problem {
+  layout = columns.find(cells, label_name) catch problem { fail :bad_header(problem) }
   if stray_quotes.hide_a_stop(cells, layout) { fail :hidden_stop }
   layout
 }
@@ -217,7 +223,8 @@ fn Problem.message(self) -> Text {
   match self {
     :not_utf8 => "the text isn't UTF-8"
     :bad_csv(kind) => "{kind.message()}"
-    :no_header => "the list has to start with a header, such as {header.join(",")}"
+    :no_header(label_name) =>
+      "the list has to start with a header, such as {label_name},latitude,longitude"
     :bad_header(problem) => problem.message()
     :wrong_cell_count(expected, found) =>
       "expected {expected} cells, as in the header, but found {found}"
