@@ -1,0 +1,56 @@
+#!/usr/bin/env python3
+"""Packs exports of full size, and checks that each gives the bytes of its plain list."""
+import csv
+import io
+import os
+import random
+import subprocess
+
+
+def pack(text, *options):
+    done = subprocess.run(
+        [os.environ["PROGRAM"], "pack", *options], input=text.encode(), capture_output=True, timeout=60
+    )
+    assert done.returncode == 0, done.stderr
+    return done.stdout
+
+
+def list_of(rows):
+    text = io.StringIO()
+    csv.writer(text).writerows(rows)
+    return text.getvalue()
+
+
+def check(stop_count, other_count, notes):
+    stops = [
+        [f'Café "{i}", rear', f"{rng.uniform(-90, 90):.6f}", f"{rng.uniform(-180, 180):.6f}"]
+        for i in range(stop_count)
+    ]
+    header = [" Address", rng.choice(["Lat", "latitude"]), rng.choice(["LON", "Lng ", "longitude"])]
+    header += rng.choices(["", "label", "Notes"], k=other_count)
+    rows = [header] + [stop + rng.choices(notes, k=other_count) for stop in stops]
+    order = rng.sample(range(len(header)), len(header))
+    export = list_of([row[position] for position in order] for row in rows)
+
+    plain = list_of([["label", "latitude", "longitude"], *stops])
+    assert pack(export, "--label", "address") == pack(plain)
+
+
+rng = random.Random(1)
+NOTES = ["", "12.5", 'Ring twice, then "wait"', "Side door,\r\nthen\tup\nthe stairs"]
+for other_count in range(20):
+    check(50, other_count, NOTES)
+
+check(250_000, 5, NOTES)
+check(3, 200_000, NOTES)
+check(3, 1, ["," * 1_000_000 + "\n" * 1_000_000])
+
+# These bytes came from the program as it was before it found columns by name.
+assert pack("label,latitude,longitude\n").hex() == "505352010105987fd517"
+assert pack(
+    '\ufeff\r\n" Label\n", LATITUDE ,Longitude\r\n\r\n'
+    '" Café, ""rear""", 53.820115 ,-1.570205\r\n,"-90\n",+180\r\nlat,0.000005,-0.000004'
+).hex() == (
+    "505352012c050e20436166c3a92c20227265617222f8fd9005b99513"
+    "00f7cedb0dbab7a811036c617482d1ca08ffa19511b0cb278d"
+)
