@@ -2,7 +2,7 @@
 //
 // The header says which column is which, and shows that the input arrived at all.
 import csv
-import ./columns { Columns, LabelName, default_label }
+import ./columns { Columns, LabelName, Places, bytes_of, default_label }
 import ./degrees { Axis, Precision, Steps }
 import ./route { Label, Route, Stop }
 import ./stray_quotes
@@ -28,11 +28,12 @@ pub type Problem =
 pub fn parse(input: [u8], precision: Precision, label_name: LabelName = default_label) -> Route
     fails Mistake {
   claim never panics
-  claim succeeds == is_list(input)
+  claim succeeds == is_list(input, label_name)
 
   // Each row becomes one stop, in order, with its own label and from its own coordinates.
   claim if succeeds {
-    result.precision == precision and are_stops_of(result.stops, stop_rows(input), precision)
+    result.precision == precision
+      and are_stops_of(result.stops, stop_rows(input, label_name), precision)
   }
 
   text = input.utf8() else fail Mistake { line: first_invalid_line(input), problem: :not_utf8 }
@@ -45,19 +46,22 @@ pub fn parse(input: [u8], precision: Precision, label_name: LabelName = default_
     fail Mistake { line: rows.line, problem }
   }
 
+  prove layout.places() == places_of(input, label_name)
   var stops = List<Stop>()
   while next_row(edit rows) {
     invariant rows.separator_byte() == ',' and not rows.is_exact()
     invariant not rows.has_failed() and rows.names.size == 0 and rows.max_cells == max_cells()
     invariant is_csv(input) == csv.is_table(rows.remaining(), ',', max_cells())
-    invariant every row in stop_rows(input)[..stops.size] { is_stop_row(row) }
-    invariant stop_rows(input)[stops.size..] == csv.table_of(rows.remaining(), ',')
-    invariant are_stops_of(stops, stop_rows(input)[..stops.size], precision)
+    invariant every row in later_rows(input)[..stops.size] { is_good_row(row, layout.places()) }
+    invariant later_rows(input)[stops.size..] == csv.table_of(rows.remaining(), ',')
+    invariant are_stops_of(stops, stop_rows(input, label_name)[..stops.size], precision)
 
     stop = parse_stop(rows.row, layout, precision) catch problem {
       fail Mistake { line: rows.line, problem }
     }
 
+    prove bytes_of(rows.row) == later_rows(input)[stops.size]
+    prove is_stop_of(stop, stop_rows(input, label_name)[stops.size], precision)
     stops.push(stop)
   }
 
@@ -67,8 +71,8 @@ pub fn parse(input: [u8], precision: Precision, label_name: LabelName = default_
 pub fn format(route: Route) -> Text {
   claim never panics
 
-  // It's a list that has a row for each stop, in order, with no rounding.
-  claim is_list(result) and are_rows_of(stop_rows(result), route)
+  // It's a plain list that has a row for each stop, in order, with no rounding.
+  claim is_plain_list(result) and are_rows_of(later_rows(result), route)
 
   var text = ""
   spec var rows: List<List<Text>> = []
@@ -96,9 +100,10 @@ pub proof fn reads_back(route: Route) {
   claim parse(format(route), route.precision) == route
 
   list = format(route)
+  plain_list_is_read_as_it_stands(list)
   back = parse(list, route.precision)
   prove every i, stop in route.stops { back.stops[i] == stop } by {
-    row = stop_rows(list)[i]
+    row = later_rows(list)[i]
     degrees.exact_text_is_coordinate(stop.latitude, row[1], :latitude, route.precision)
     degrees.exact_text_is_coordinate(stop.longitude, row[2], :longitude, route.precision)
     degrees.exact_text_is_not_moved(stop.latitude, back.stops[i].latitude, row[1], route.precision)
@@ -111,20 +116,33 @@ pub proof fn reads_back(route: Route) {
   }
 }
 
+// A plain list needs no name for its label, and its rows are its stops' cells.
+pub proof fn plain_list_is_read_as_it_stands(list: [u8]) {
+  require is_plain_list(list)
+
+  claim is_list(list, default_label) and stop_rows(list, default_label) == later_rows(list)
+}
+
 fn next_row(edit rows: csv.Reader) -> Bool fails Mistake {
   rows.next() catch e { fail Mistake { line: e.line, problem: :bad_csv(e.kind) } }
 }
 
 fn parse_header(cells: [Text], label_name: LabelName) -> Columns fails Problem {
+  claim succeeds == is_header(bytes_of(cells), label_name)
+  claim if succeeds {
+    result.places() == columns.places_in(bytes_of(cells), label_name)
+  }
+
   layout = columns.find(cells, label_name) catch problem { fail :bad_header(problem) }
   if stray_quotes.hide_a_stop(cells, layout) { fail :hidden_stop }
   layout
 }
 
 fn parse_stop(cells: [Text], layout: Columns, precision: Precision) -> Stop fails Problem {
-  claim succeeds == is_stop_row(bytes_of(cells))
+  claim succeeds == is_good_row(bytes_of(cells), layout.places())
   claim if succeeds {
-    result.is_on_map(precision) and is_stop_of(result, bytes_of(cells), precision)
+    result.is_on_map(precision)
+      and is_stop_of(result, three_cells(bytes_of(cells), layout.places()), precision)
   }
 
   if cells.size != layout.count { fail :wrong_cell_count(layout.count, cells.size) }
@@ -155,12 +173,12 @@ fn first_invalid_line(input: [u8]) -> Int {
 
 // ## What a list means
 
-pub spec fn is_list(list: [u8]) -> Bool {
+pub spec fn is_list(list: [u8], label_name: Str) -> Bool {
   is_utf8(list)
     and is_csv(list)
     and rows_of(list).size > 0
-    and is_header(rows_of(list)[0])
-    and every row in stop_rows(list) { is_stop_row(row) }
+    and is_header(rows_of(list)[0], label_name)
+    and every row in later_rows(list) { is_good_row(row, places_of(list, label_name)) }
 }
 
 // The library's limit on the cells in a row, which is too large to matter and has no public name.
@@ -168,22 +186,57 @@ spec fn max_cells() -> Int { csv.reader("", ',').max_cells }
 
 spec fn is_csv(list: [u8]) -> Bool { csv.is_table(csv.without_bom(list, true), ',', max_cells()) }
 
-spec fn is_header(row: [List<u8>]) -> Bool {
-  row.size == 3
-    and row[0].trim().lower_ascii() == "label"
-    and row[1].trim().lower_ascii() == "latitude"
-    and row[2].trim().lower_ascii() == "longitude"
+spec fn is_header(row: [List<u8>], label_name: Str) -> Bool {
+  columns.has_columns(row, label_name)
+    and not stray_quotes.is_hiding_a_stop(row, columns.places_in(row, label_name))
 }
 
 spec fn rows_of(list: [u8]) -> List<List<List<u8>>> {
   csv.table_of(csv.without_bom(list, true), ',')
 }
 
-pub spec fn stop_rows(list: [u8]) -> List<List<List<u8>>> {
+spec fn places_of(list: [u8], label_name: Str) -> Places {
+  columns.places_in(rows_of(list).first() else [], label_name)
+}
+
+pub spec fn later_rows(list: [u8]) -> List<List<List<u8>>> {
   if rows_of(list).size == 0 { [] } else { rows_of(list)[1..] }
 }
 
-spec fn bytes_of(cells: [Text]) -> List<List<u8>> { cells.map(cell => cell.bytes) }
+// The label, latitude and longitude of each row after the header.
+pub spec fn stop_rows(list: [u8], label_name: Str) -> List<List<List<u8>>> {
+  later_rows(list).map(row => three_cells(row, places_of(list, label_name)))
+}
+
+spec fn three_cells(row: [List<u8>], places: Places) -> List<List<u8>> {
+  [
+    row.get(places.label) else [],
+    row.get(places.latitude) else [],
+    row.get(places.longitude) else [],
+  ]
+}
+
+spec fn is_good_row(row: [List<u8>], places: Places) -> Bool {
+  row.size == places.count
+    and is_stop_row(three_cells(row, places))
+    and not stray_quotes.is_hiding_a_stop(row, places)
+}
+
+// A list whose header is label,latitude,longitude, as `format` writes.
+pub spec fn is_plain_list(list: [u8]) -> Bool {
+  is_utf8(list)
+    and is_csv(list)
+    and rows_of(list).size > 0
+    and is_plain_header(rows_of(list)[0])
+    and every row in later_rows(list) { is_stop_row(row) }
+}
+
+spec fn is_plain_header(row: [List<u8>]) -> Bool {
+  row.size == 3
+    and row[0].trim().lower_ascii() == "label"
+    and row[1].trim().lower_ascii() == "latitude"
+    and row[2].trim().lower_ascii() == "longitude"
+}
 
 spec fn is_stop_row(row: [List<u8>]) -> Bool {
   row.size == 3

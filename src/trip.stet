@@ -1,22 +1,24 @@
 // The rules about a whole trip, from a list to a packed file and back. This module is only proofs.
+import ./columns { LabelName }
 import ./degrees { Precision }
 import ./packed
-import ./stop_list { stop_rows }
+import ./stop_list { later_rows, stop_rows }
 
 // Every row comes back in its place, with its label, and within half a step of what it said.
-pub proof fn every_stop_comes_back(list: [u8], precision: Precision) {
-  require stop_list.is_list(list)
+pub proof fn every_stop_comes_back(list: [u8], precision: Precision, label_name: LabelName) {
+  require stop_list.is_list(list, label_name)
 
-  spec file = packed.encode(stop_list.parse(list, precision))
-  spec back = stop_list.format(packed.decode(file))
+  spec file = packed.encode(stop_list.parse(list, precision, label_name))
+  spec sent = stop_rows(list, label_name)
+  spec back = later_rows(stop_list.format(packed.decode(file)))
 
-  claim stop_rows(back).size == stop_rows(list).size
-  claim every i, row in stop_rows(list) { is_same_stop(row, stop_rows(back)[i], precision) }
+  claim back.size == sent.size
+  claim every i, row in sent { is_same_stop(row, back[i], precision) }
 
-  prove every i, row in stop_rows(list) { is_same_stop(row, stop_rows(back)[i], precision) } by {
-    stop = stop_list.parse(list, precision).stops[i]
-    degrees.exact_text_is_as_near(stop.latitude, stop_rows(back)[i][1], row[1].trim(), precision)
-    degrees.exact_text_is_as_near(stop.longitude, stop_rows(back)[i][2], row[2].trim(), precision)
+  prove every i, row in sent { is_same_stop(row, back[i], precision) } by {
+    stop = stop_list.parse(list, precision, label_name).stops[i]
+    degrees.exact_text_is_as_near(stop.latitude, back[i][1], row[1].trim(), precision)
+    degrees.exact_text_is_as_near(stop.longitude, back[i][2], row[2].trim(), precision)
   }
 }
 

@@ -30,8 +30,8 @@ proof fn lines_read_back(rows: [List<Text>]) {
 proof fn list_reads_back(list: [u8], rows: [List<Text>]) {
   require list == line_of(header) + lines_of(rows), every row in rows { row.size == 3 }
 
-  claim is_csv(list) and rows_of(list).size > 0 and is_header(rows_of(list)[0])
-  claim stop_rows(list) == rows.map(row => bytes_of(row))
+  claim is_csv(list) and rows_of(list).size > 0 and is_plain_header(rows_of(list)[0])
+  claim later_rows(list) == rows.map(row => bytes_of(row))
 
   prove line_of(header) == "label,latitude,longitude\n"
 
