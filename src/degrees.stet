@@ -33,6 +33,7 @@ pub fn parse(text: [u8], axis: Axis, precision: Precision) -> Steps fails Proble
   claim succeeds == is_coordinate(text, axis)
   claim if succeeds { is_in_range(result, axis, precision) }
   claim if succeeds { is_within_half_a_step(result, text, precision) }
+  claim if succeeds { is_rounded(result, text, precision) }
 
   is_negative = text.starts_with("-")
   unsigned = if is_negative or text.starts_with("+") { text[1..] } else { text }
@@ -92,6 +93,13 @@ pub proof fn exact_text_is_not_moved(steps: Int, rounded: Int, text: [u8], preci
   claim rounded == steps
 }
 
+// A text can be rounded in only one way.
+pub proof fn rounding_is_unique(a: Int, b: Int, text: [u8], precision: Precision) {
+  require is_rounded(a, text, precision), is_rounded(b, text, precision)
+
+  claim a == b
+}
+
 // Writing a rounded coordinate out adds nothing to its error.
 pub proof fn exact_text_is_as_near(steps: Int, written: [u8], text: [u8], precision: Precision) {
   require is_exactly(steps, written, precision), is_within_half_a_step(steps, text, precision)
@@ -112,6 +120,9 @@ fn round_fraction(digits: [u8], precision: Precision) -> Int {
   claim 0 <= result <= ten_to(precision)
   claim 2 * (result * ten_to(digits.size) - value(digits) * ten_to(precision)).abs()
     <= ten_to(digits.size)
+
+  // A tie goes up.
+  claim 2 * (value(digits) * ten_to(precision) - result * ten_to(digits.size)) < ten_to(digits.size)
 
   if digits.size <= precision {
     proof digits_are_bounded(digits)
@@ -157,6 +168,17 @@ pub spec fn is_coordinate(text: [u8], axis: Axis) -> Bool {
 
 pub spec fn is_within_half_a_step(steps: Int, text: [u8], precision: Int) -> Bool {
   is_decimal(text) and 2 * error(steps, text, precision).abs() <= denominator(text)
+}
+
+// The nearest step, or in a tie the one that's further from zero.
+pub spec fn is_rounded(steps: Int, text: [u8], precision: Int) -> Bool {
+  toward_zero = if numerator(text) < 0 {
+    error(steps, text, precision)
+  } else {
+    -error(steps, text, precision)
+  }
+
+  is_within_half_a_step(steps, text, precision) and 2 * toward_zero < denominator(text)
 }
 
 pub spec fn is_exactly(steps: Int, text: [u8], precision: Int) -> Bool {

@@ -248,8 +248,8 @@ spec fn is_stop_row(row: [List<u8>]) -> Bool {
 pub spec fn is_stop_of(stop: Stop, row: [List<u8>], precision: Int) -> Bool {
   row.size == 3
     and stop.label == row[0]
-    and degrees.is_within_half_a_step(stop.latitude, row[1].trim(), precision)
-    and degrees.is_within_half_a_step(stop.longitude, row[2].trim(), precision)
+    and degrees.is_rounded(stop.latitude, row[1].trim(), precision)
+    and degrees.is_rounded(stop.longitude, row[2].trim(), precision)
 }
 
 pub spec fn are_stops_of(stops: [Stop], rows: [List<List<u8>>], precision: Int) -> Bool {

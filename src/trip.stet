@@ -22,6 +22,31 @@ pub proof fn every_stop_comes_back(list: [u8], precision: Precision, label_name:
   }
 }
 
+// An export packs to the same bytes as a plain list of its labels, latitudes and longitudes.
+pub proof fn export_packs_as_its_plain_list(
+  export: [u8],
+  label_name: LabelName,
+  plain: [u8],
+  precision: Precision,
+) {
+  require stop_list.is_list(export, label_name), stop_list.is_plain_list(plain)
+  require later_rows(plain) == stop_rows(export, label_name)
+
+  claim packed.encode(stop_list.parse(export, precision, label_name))
+    == packed.encode(stop_list.parse(plain, precision))
+
+  stop_list.plain_list_is_read_as_it_stands(plain)
+  exported = stop_list.parse(export, precision, label_name)
+  listed = stop_list.parse(plain, precision)
+  prove every i, stop in exported.stops { listed.stops[i] == stop } by {
+    row = later_rows(plain)[i]
+    degrees.rounding_is_unique(stop.latitude, listed.stops[i].latitude, row[1].trim(), precision)
+    degrees.rounding_is_unique(stop.longitude, listed.stops[i].longitude, row[2].trim(), precision)
+  }
+
+  prove exported == listed
+}
+
 // Any file that can be unpacked is packed again to the same bytes.
 pub proof fn packs_again(file: [u8]) {
   claim if packed.decode(file) returns route {
