@@ -27,6 +27,32 @@ The exit code is 0 for success, 1 if a list, a packed file or an update was refu
 command line or an input that can't be read, and 3 if the output couldn't be written. It's also 2 if
 the output is an input's own file, or if `pack`, `diff` or `apply` would print to a terminal.
 
+## Exports
+`pack` finds its three columns by name, in any order, and leaves the others out. So an order system's
+export can be packed as it comes:
+
+    $ cat > export.csv <<END
+    Order,Address,Lng,Lat,Notes
+    481201,"4 Mill Road, Leeds",-1.570205,53.820115,Ring twice
+    ,Depot,-1.548567,53.801277,
+    END
+    $ ./routepack pack export.csv --label address -o export.psr
+    $ ./routepack unpack export.psr
+    label,latitude,longitude
+    "4 Mill Road, Leeds",53.82012,-1.57021
+    Depot,53.80128,-1.54857
+    $ ./routepack pack export.csv -o export.psr
+    routepack: line 1: the header has no column called "label"
+
+| Column | Its name, ignoring ASCII capitals and spaces around it |
+|-|-|
+| Label | `label`, or with `--label NAME`, only NAME |
+| Latitude | `latitude` or `lat` |
+| Longitude | `longitude`, `lon` or `lng` |
+
+A header that lacks one of the three, or has it twice, is refused. NAME can't be blank or one of the
+five names for a coordinate, and only `pack` takes `--label`.
+
 ## Updates
 `diff OLD NEW` makes an update from two packed files. `apply ROUTE UPDATE...` applies updates in the
 order given, and writes the new packed file, byte for byte. Their inputs must be named files.
@@ -57,6 +83,9 @@ noticed, by either.
 - A list that's cut short is still packed if it reads as a list, since it has no checksum and needn't
   end in a line break. Cut inside its last number, `Quay,-33.85678,151.2153` is packed as longitude
   15, and any later stops are lost.
+- Two stray quotes in a column that isn't packed make one cell of the lines between them. That's
+  refused if the cell holds a row with a latitude and a longitude in their columns, even if it really
+  is a note. If no swallowed row has coordinates that can be read, it passes for a note.
 - `cat stops.csv | routepack pack -o stops.csv` replaces the list, since a pipe doesn't say where its
   bytes came from.
 - A list doesn't carry its precision. A route that's packed with `-p 7`, unpacked, and packed again
@@ -72,12 +101,15 @@ noticed, by either.
   the checksum out again. An update that's forged that way can also ask for any amount of memory.
 
 ## The text layout
-It's CSV in UTF-8. The header `label,latitude,longitude` comes first, and then a line for each stop.
+It's CSV in UTF-8. A header comes first, and then a row for each stop, with as many cells as the
+header. `unpack` always writes the header `label,latitude,longitude`, which makes a *plain* list.
 
 - A label is any text without ASCII control characters, such as a tab, CR or LF. Quote it if it has
   a comma or a quote, and double each quote inside it.
 - A coordinate is plain decimal degrees, such as `13` or `-33.8568`, with as many places as you like
   and no exponent. Latitudes are from -90 to 90, and longitudes from -180 to 180.
+- Any other column's name may be empty or repeated. Its cells may be empty, and may have line breaks
+  if they're quoted.
 
 ## The layout of a packed file
 | Field | Bytes | |
@@ -114,14 +146,19 @@ The whole trip (src/trip.stet):
 - From list to packed file to list, every row comes back in its place, with its label, and within
   half a step of what it said, however long the route is.
 - Unpacking any accepted file, and packing that list at the file's precision, gives the same bytes.
+- An export that's accepted packs to the same bytes as a plain list of its labels and coordinates.
 
 Lists:
-- A list is accepted just when it's CSV in UTF-8 that starts with the header, and every later row is
-  a label, a latitude and a longitude. So one bad row refuses the whole list.
+- A list is accepted just when it's CSV in UTF-8, its header has each of the three columns once, every
+  later row has as many cells with a label, a latitude and a longitude in those columns, and no other
+  cell holds a stop, as under Limits. So one bad row refuses the whole list.
+- No column is read as two of the three. Every plain list of good rows is accepted with the default
+  name for the label, and its cells are read in their order.
 - A coordinate is accepted just when it's a decimal number within 90 degrees for a latitude, or 180
   for a longitude.
 - Each row becomes one stop, in order, with its own label, and within half a step of its own cells.
-  The list that's written for a route has an exact row for each stop, and reads back the same.
+  A tie goes away from zero. The list that's written for a route is plain, has an exact row for
+  each stop, and reads back the same.
 
 Packed files:
 - A rounded route of any length comes back from its packed file exactly, with its labels and order.
@@ -143,8 +180,9 @@ Updates (src/update.stet):
 
 The commands:
 - None writes its output unless all of its input was accepted. It then writes once, to where the
-  command line said. The output is the input's whole route, at the precision that was asked for, or
-  the update from OLD to NEW, or ROUTE with each named update applied in order.
+  command line said. The output is the input's whole route, at the precision and with the label's
+  column that were asked for, or the update from OLD to NEW, or ROUTE with each named update applied
+  in order.
 - Apart from `--help`, a run that finishes exits with 0 just when that write succeeded, 1 just when
   an input was refused, and 3 just when the output couldn't be looked at or written. So good
   inputs are never turned down once they've all been read.
@@ -161,7 +199,10 @@ The commands:
 - They assume that memory doesn't run out.
 
 ## What's only tested
-- That a valid command line is accepted, what its options are called, and the default precision.
+- That a valid command line is accepted, what its options are called, their defaults, and which names
+  `--label` refuses.
+- That the rule about a cell that holds a stop catches stray quotes, and lets ordinary notes through.
+- That a plain list packs to the bytes that it did before columns were found by name.
 - Telling whether the output is an input's own file or a terminal, even by a link or a redirect.
 - That an output file is replaced whole or not at all, even after a kill, a power cut or a failing
   disk. A run that fails leaves the old file, unless the disk fails just after it was replaced. The
@@ -173,8 +214,9 @@ The commands:
 - The limit of 20 bytes for each change, and the speed. `diff` and `apply` each take under a second on
   250,000 stops, even if they're shuffled or all alike.
 - That a route which differs in a label, a step, its order or its precision is told apart.
-- Which way a tie is rounded, how many places are written, and the messages, with their line numbers,
-  file names and kinds of file.
+- How many places are written, and the messages, with their line numbers, columns, file names and
+  kinds of file.
 
 The built program is also checked against exact arithmetic in Python, at every precision and on up to
-250,000 stops. Its updates are applied there too, from the layout above.
+250,000 stops. Its updates are applied there too, from the layout above. Exports of up to 250,000
+rows, or 200,000 columns, are compared with their plain lists.
