@@ -75,17 +75,21 @@ ends, it takes at most:
 - 40 bytes, plus 4 for each stop, for the same stops in a new order.
 
 **The odds.** An update knows its route by a 64-bit fingerprint of the precision and all the stops.
-Another route has about one chance in 18 billion billion (2^64) of passing for it. Random damage has
-about one in four billion (2^32) of getting past a checksum. A difference of one byte is always
-noticed, by either.
+An unrelated route has about one chance in 18 billion billion (2^64) of passing for it. A near copy
+can have more: with two labels swapped in a packed file of over 32 KB, it's roughly one in four billion
+(2^32), and far more at certain distances (REVIEWS.md, bug 1). Random damage has about one chance in
+four billion of getting past a checksum. A difference of one byte is always noticed, by either.
 
 ## Limits
 - A list that's cut short is still packed if it reads as a list, since it has no checksum and needn't
   end in a line break. Cut inside its last number, `Quay,-33.85678,151.2153` is packed as longitude
   15, and any later stops are lost.
-- Two stray quotes in a column that isn't packed make one cell of the lines between them. That's
-  refused if the cell holds a row with a latitude and a longitude in their columns, even if it really
-  is a note. If no swallowed row has coordinates that can be read, it passes for a note.
+- Two stray quotes in a column that isn't packed make one cell of the lines between them. The list is
+  refused if that cell *looks like a stop*: it holds a line with no cell missing, and with a latitude
+  and a longitude in their columns. A real note of several lines can look like one too, as with
+  `Flats 2, 4, 6, 8, 10`. If the swallowed lines have another mistake, such as a missing cell or
+  coordinate, they can pass for a note. Then stops are lost with no warning, and one may be given
+  another's position.
 - `cat stops.csv | routepack pack -o stops.csv` replaces the list, since a pipe doesn't say where its
   bytes came from.
 - A list doesn't carry its precision. A route that's packed with `-p 7`, unpacked, and packed again
@@ -107,7 +111,8 @@ header. `unpack` always writes the header `label,latitude,longitude`, which make
 - A label is any text without ASCII control characters, such as a tab, CR or LF. Quote it if it has
   a comma or a quote, and double each quote inside it.
 - A coordinate is plain decimal degrees, such as `13` or `-33.8568`, with as many places as you like
-  and no exponent. Latitudes are from -90 to 90, and longitudes from -180 to 180.
+  and no exponent. A point needs a digit on each side, so `.5` is refused. Latitudes are from -90 to
+  90, and longitudes from -180 to 180.
 - Any other column's name may be empty or repeated. Its cells may be empty, and may have line breaks
   if they're quoted.
 
@@ -142,6 +147,9 @@ then the added ones, and take each run from that line in turn. Coordinates are c
 of steps, so nothing is rounded again. The result has to have the new fingerprint.
 
 ## What's proved
+A *row* here is a row as CSV reads it. Lines that stray quotes have swallowed aren't rows, so it isn't
+proved that they come back or are refused. See Limits.
+
 The whole trip (src/trip.stet):
 - From list to packed file to list, every row comes back in its place, with its label, and within
   half a step of what it said, however long the route is.
@@ -149,16 +157,16 @@ The whole trip (src/trip.stet):
 - An export that's accepted packs to the same bytes as a plain list of its labels and coordinates.
 
 Lists:
-- A list is accepted just when it's CSV in UTF-8, its header has each of the three columns once, every
-  later row has as many cells with a label, a latitude and a longitude in those columns, and no other
-  cell holds a stop, as under Limits. So one bad row refuses the whole list.
-- No column is read as two of the three. Every plain list of good rows is accepted with the default
-  name for the label, and its cells are read in their order.
-- A coordinate is accepted just when it's a decimal number within 90 degrees for a latitude, or 180
-  for a longitude.
-- Each row becomes one stop, in order, with its own label, and within half a step of its own cells.
-  A tie goes away from zero. The list that's written for a route is plain, has an exact row for
-  each stop, and reads back the same.
+- A list is accepted if all of these hold, and is otherwise refused whole:
+  - It's CSV in UTF-8, and its header has each of the three columns once.
+  - Every later row has as many cells as the header, and a valid label, latitude and longitude, as
+    under "The text layout".
+  - No cell that's left out looks like a stop, as under Limits.
+- No column is used for two of the three. A plain list of valid rows is always accepted, with no need
+  for `--label`.
+- Each row becomes one stop, in order, with its own label. Its coordinates are rounded to the nearest
+  step, and a tie goes away from zero.
+- `unpack` writes a plain list, with a row for each stop and no more rounding.
 
 Packed files:
 - A rounded route of any length comes back from its packed file exactly, with its labels and order.
@@ -172,9 +180,10 @@ Updates (src/update.stet):
   number of updates, each made from the route before, lead to exactly the last route.
 - `apply` gives a route only if every update was whole and was applied, in order.
 - An update is refused if it's cut anywhere, has bytes added at its end, or has any one byte changed.
-- An update is refused by a route that doesn't have its old fingerprint: as already applied if the
-  route has its new one, and otherwise as made from another route. Two routes whose bodies differ in
-  just one byte never share a fingerprint. Beyond that, it's a matter of the odds above.
+- An update is refused if the route's fingerprint isn't that of the route it was made from. It's
+  "already applied" if the fingerprint is that of its result, and otherwise from "another route".
+- Changing one byte of a route's precision or packed stops always changes its fingerprint. Routes that
+  differ by more can share one, and the odds of that, given under Updates, aren't proved.
 - An update is at most 40 bytes larger than the new file. For a new order of up to 10,000 stops, it's
   at most 40 bytes, plus 4 for each stop.
 
@@ -201,7 +210,7 @@ The commands:
 ## What's only tested
 - That a valid command line is accepted, what its options are called, their defaults, and which names
   `--label` refuses.
-- That the rule about a cell that holds a stop catches stray quotes, and lets ordinary notes through.
+- That stray quotes in rows that are otherwise valid are caught, and that most notes are let through.
 - That a plain list packs to the bytes that it did before columns were found by name.
 - Telling whether the output is an input's own file or a terminal, even by a link or a redirect.
 - That an output file is replaced whole or not at all, even after a kill, a power cut or a failing
