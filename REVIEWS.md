@@ -91,3 +91,67 @@ README.md or NOTES.md names each of these gaps. I tried them, and each could hur
 
 You've already settled that a list that's cut short is packed. Exports can now lose a latitude that
 way too: under `Order,Address,Lng,Lat`, the cut row `1,Quay,-1.6,5` packs as latitude 5.
+
+## 2027-01-06, of commit d481e48
+A second review, of what the first left out. The code is the same, so bugs 1 to 3 are still open. I
+found one more, which needs a system that's failing or restricted. Questions 3 and 4 are likelier to
+reach a dispatcher, since each loses stops with exit code 0.
+
+### What I tried
+All of this was on the built program, and was right apart from what's listed below.
+- 2,298 runs of the four commands with `-o`, each with one system call failed, or with a signal at
+  that call. The output was always the old file or the whole new one. A signal or a failing disk can
+  leave a hidden temporary file, and after Ctrl-C the next save removed it.
+- Eight runs saving to one file at once, 30 times over. Slow and non-blocking pipes, named pipes that
+  are opened late, a terminal that hangs up, and an input that's renamed or removed once it's open.
+- About 100 odd file names and spellings of `-o`, such as a trailing slash, `..` through a link, a
+  dangling link, 255 bytes, and bytes that aren't UTF-8.
+- An update's size at its worst: edits across the globe with labels of up to 2 MB, and every drop and
+  move on a short round. Repeated stops, which the limits leave out, cost more but did no harm:
+  cancelling the stop before 40 parcels for an address that was also visited earlier took 109 bytes.
+- 40,000 updates in one `apply` took a second, and 200 on 250,000 stops took three. Shuffles of
+  250,000 nearly equal stops each took under a second to `diff` or `apply`.
+- Every allowed Unicode character as a label, and cells of 20 MB or more. Two exports joined together,
+  ditto marks, and exports in UTF-16, with semicolons or with CR line endings were all refused.
+
+I didn't try a user who lacks permission for a file or a folder.
+
+### Bug 4. The input is overwritten if the program can't find out what a redirected stream is
+Input: a list, and either of two runs.
+
+    printf 'label,lat,lng,notes\nDepot,53.801277,-1.548567,Ring twice\n' > stops.csv
+
+    # Links can't be read. This imitates a system with no /proc, which I couldn't try.
+    strace -o /dev/null -e inject=readlinkat:error=ENOENT routepack pack -o stops.csv < stops.csv
+
+    # Only one file descriptor is spare. With a limit of 5, it's rightly refused.
+    bash -c 'ulimit -n 4; routepack pack stops.csv' >> stops.csv
+
+Right: a refusal, with stops.csv as it was. NOTES.md says that the output can't be a file that any
+input is read from, "whether they're named, linked or redirected". README.md's only exception is a pipe.
+
+Seen: exit code 0 from both. The first prints nothing, and replaces the list with packed bytes, so its
+notes and sixth decimal places are gone. The second adds packed bytes to the list's end, and prints a
+line about `package.stet` that means nothing to a dispatcher.
+
+A comment in src/main.stet suggests that going on is deliberate. If the owner agrees, this needs only
+a line under Limits. I found no way to bring it about on a healthy system with ordinary limits.
+
+### For the owner to decide
+README.md and NOTES.md allow both of these. A plain list with the same fault is refused.
+
+3. **Should an export that has lost its line breaks be packed as a route with no stops?** A script
+   that forgets to quote a variable does that. With README.md's export.csv:
+
+       echo $(cat export.csv) | routepack pack --label address -o route.psr
+
+   It exits with 0, prints nothing, and route.psr has no stops. The whole export reads as a header,
+   since other columns may have any names, and "a header alone is a route with no stops". It happens
+   when the last column isn't one of the three, as in the ticket's header. Lines that end in U+0085
+   do the same. Refusing a header that has a number for a column's name would catch both.
+4. **May a cell that isn't packed hold zero bytes?** NOTES.md says "any text". A crash or a broken
+   download can leave a block of zeros in a file. If it runs from one row's note into a later row's,
+   the stops between are lost with no warning. I zeroed 512 bytes of a 150-stop export with the
+   ticket's header, at 1,181 places. 132 of those were packed with exit code 0, each short of 7 to 10
+   stops. The plain list of the same stops was refused at all 642 places. Real notes hardly ever
+   have a zero byte, so refusing it would cost little.
