@@ -278,6 +278,24 @@ test "--label can't be blank or a coordinate's name, and is only for pack" with 
   })
 }
 
+// ## Faulty exports
+
+test "stray quotes that would lose or move a stop refuse the list" with scenarios {
+  (line, input) = each(
+    (2, "label,notes,lat,lng\nFarm,\"Ring twice,,\nQuay,Pipe of 12\",53.9,-1.6\n"),
+    (3, "label,latitude,longitude,notes\nA,1,2,ring bell\nB,3,4,\"\nC,,,\"\n"),
+    (2, "label,lat,lng,notes,driver\nDepot,53.8,-1.5,,\"Al\nQuay,53.9,-1.6,Pipe of 12\"\n"),
+    (2, "label,lat,lng,notes\nDepot,53.8,-1.5,\"Ring\n4 Mill Road, Leeds,53.9,-1.6,12\"\n"),
+    (2, "label,lat,lng,notes\nA,1,2,\"x\rB,3,4,y\"\n"),
+  )
+
+  with_tool(() => {
+    expect run_command("pack -o new.psr", input: input)
+      == refusal(1, "line {line}: a cell has a line break, so look for a stray quote")
+    expect read_file_bytes("new.psr") is none
+  })
+}
+
 // ## Updates
 
 const morning = """
