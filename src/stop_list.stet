@@ -191,7 +191,7 @@ spec fn is_header(row: [List<u8>], label_name: Str) -> Bool {
     and not stray_quotes.is_hiding_a_stop(row, columns.places_in(row, label_name))
 }
 
-spec fn rows_of(list: [u8]) -> List<List<List<u8>>> {
+pub spec fn rows_of(list: [u8]) -> List<List<List<u8>>> {
   csv.table_of(csv.without_bom(list, true), ',')
 }
 

@@ -118,6 +118,44 @@ test "stray quotes in another column can't swallow stops, wherever it is" {
     == "line {1 + first * line_ending.count("\n")}: {swallowed}"
 }
 
+// What else may be wrong with a line that has a stray quote.
+type Flaw = nothing | no_coordinates | comma_in_label | missing_cell
+
+// The line for stop `number`, or the header for 0, with a note in this position.
+fn line_with(note: Str, position: Int, number: Int, flaw: Flaw) -> Text {
+  var cells: List<Text> = match (number, flaw) {
+    (0, _) => ["lng", "label", "lat", "driver"]
+    (_, :nothing) => ["-10{number}", "Stop {number}", "{number}", "Al"]
+    (_, :no_coordinates) => ["", "Stop {number}", "", "Al"]
+    (_, :comma_in_label) => ["-10{number}", "Stop {number}, Leeds", "{number}", "Al"]
+    (_, :missing_cell) => ["-10{number}", "Stop {number}", "{number}"]
+  }
+
+  cells.insert(min(position, cells.size), note)
+  cells.join(",")
+}
+
+test "a list with two stray quotes is refused, whatever else is wrong with their lines" {
+  position = each(0..=4)
+  (first, last) = each((0, 1), (1, 2), (1, 3))
+  (first_flaw, last_flaw) = (each(Flaw.all), each(Flaw.all))
+  line_ending = each("\n", "\r\n", "\r")
+  var list = ""
+  for i in 0..=3 {
+    list += if i == first {
+      line_with("\"Ring", position, i, first_flaw)
+    } else if i == last {
+      line_with("12\"", position, i, last_flaw)
+    } else {
+      line_with("x", position, i, :nothing)
+    }
+
+    list += if first <= i < last { line_ending } else { "\n" }
+  }
+
+  expect parse(list, 5) fails Mistake { line: first + 1, .. }
+}
+
 test "a stray quote in the header can't swallow the first stop" {
   expect refusal("label,lat,lng,\"notes\nDepot,1,2,12\"\nQuay,3,4,\n") == "line 1: {swallowed}"
 }

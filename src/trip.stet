@@ -2,7 +2,7 @@
 import ./columns { LabelName }
 import ./degrees { Precision }
 import ./packed
-import ./stop_list { later_rows, stop_rows }
+import ./stop_list { later_rows, rows_of, stop_rows }
 
 // Every row comes back in its place, with its label, and within half a step of what it said.
 pub proof fn every_stop_comes_back(list: [u8], precision: Precision, label_name: LabelName) {
@@ -19,6 +19,16 @@ pub proof fn every_stop_comes_back(list: [u8], precision: Precision, label_name:
     stop = stop_list.parse(list, precision, label_name).stops[i]
     degrees.exact_text_is_as_near(stop.latitude, back[i][1], row[1].trim(), precision)
     degrees.exact_text_is_as_near(stop.longitude, back[i][2], row[2].trim(), precision)
+  }
+}
+
+// Stray quotes lose a stop by making one cell of two lines' text. No accepted list has such a cell,
+// in any column, unless `--label` asks for one by name.
+pub proof fn no_line_is_swallowed(list: [u8], label_name: LabelName) {
+  require stop_list.is_list(list, label_name), is_from_one_line(label_name)
+
+  claim every row in rows_of(list) {
+    every cell in row { is_from_one_line(cell) }
   }
 }
 
@@ -60,4 +70,8 @@ spec fn is_same_stop(sent: [List<u8>], back: [List<u8>], precision: Int) -> Bool
     and back[0] == sent[0]
     and degrees.are_within_half_a_step(back[1], sent[1].trim(), precision)
     and degrees.are_within_half_a_step(back[2], sent[2].trim(), precision)
+}
+
+spec fn is_from_one_line(cell: [u8]) -> Bool {
+  every byte in cell.trim() { byte != '\n' and byte != '\r' }
 }
