@@ -1,11 +1,5 @@
 # Notes
 
-## Open questions
-- May a cell that isn't packed have a line break? The ticket doesn't say. I allow it, since notes
-  often do. But two stray quotes in such a column would then swallow the stops between them, against
-  rule 2. So a list is refused if such a cell holds what reads as another stop's coordinates, even if
-  it really is a note. Refusing every line break would be stricter, and would turn down more exports.
-
 ## Rules that must always hold
 1. Every stop comes back within half a precision step of where I said it was, however far down the
    route it is.
@@ -24,21 +18,27 @@
 9. An export that's accepted packs to the same bytes as a plain three-column list of its stops.
 10. Without `--label`, every list that was accepted when its header had to be
     `label,latitude,longitude` packs to the same bytes as it did then.
+11. Stray quotes in a column that's left out never lose or move a stop. The whole list is refused
+    instead.
+12. Every list that's accepted packs to the same bytes as it did when a cell that's left out could
+    hold any text, and every plain list that was accepted then still is.
 
 ## Other rules
 - A coordinate that's halfway between two steps goes away from zero, and zero has no minus sign.
 - A coordinate's range is checked before it's rounded, so a latitude of 90.000001 is always refused.
 - A list may have CR LF line endings, a byte-order mark, empty lines, capitals in its header, and
-  spaces around a coordinate or a column's name. Spaces in a label are kept.
+  spaces around a coordinate or a column's name. Around a coordinate, or the name of one of the three
+  columns, those may include quoted line breaks. Spaces in a label are kept.
 - The name after `--label` is blank if it has only spaces, including Unicode's. If `--label` is
   repeated, the last one counts.
-- A cell that isn't packed may hold any text, but it still has to be UTF-8 and well-formed CSV.
+- A cell that isn't packed still has to be UTF-8 and well-formed CSV.
 - A label may be empty or repeated. A header alone is a route with no stops, but an empty input is
   refused.
 - A refused list is reported by the line number of its first mistake. Text that isn't UTF-8 is
   reported ahead of any other mistake. A row that covers several lines is reported by its first.
 - Within a row, a wrong number of cells is reported first, and then the label, the latitude and the
-  longitude, whatever the order of the columns.
+  longitude, whatever the order of the columns. In the header, a missing or repeated column is first.
+  The cells that aren't packed come last, from the left.
 - The output can't be a file that any input is read from, whether they're named, linked or
   redirected. `-o` replaces any other file without asking.
 - `pack`, `diff` and `apply` won't write to standard output if that's a terminal, even if `-o` names

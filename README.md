@@ -84,12 +84,11 @@ four billion of getting past a checksum. A difference of one byte is always noti
 - A list that's cut short is still packed if it reads as a list, since it has no checksum and needn't
   end in a line break. Cut inside its last number, `Quay,-33.85678,151.2153` is packed as longitude
   15, and any later stops are lost.
-- Two stray quotes in a column that isn't packed make one cell of the lines between them. The list is
-  refused if that cell *looks like a stop*: it holds a line with no cell missing, and with a latitude
-  and a longitude in their columns. A real note of several lines can look like one too, as with
-  `Flats 2, 4, 6, 8, 10`. If the swallowed lines have another mistake, such as a missing cell or
-  coordinate, they can pass for a note. Then stops are lost with no warning, and one may be given
-  another's position.
+- A cell that isn't packed can't have a line break (CR or LF), even in the header, and even if it's a
+  real note that's properly quoted. Nothing tells that from two stray quotes that have swallowed the
+  stops between them. Put such a note on one line, or export without its column.
+- Two mistakes in one line can cancel out. If stray quotes join two of its cells, and an unquoted comma
+  splits another, it has the right number of cells, and is read as it stands.
 - `cat stops.csv | routepack pack -o stops.csv` replaces the list, since a pipe doesn't say where its
   bytes came from.
 - A list doesn't carry its precision. A route that's packed with `-p 7`, unpacked, and packed again
@@ -113,8 +112,8 @@ header. `unpack` always writes the header `label,latitude,longitude`, which make
 - A coordinate is plain decimal degrees, such as `13` or `-33.8568`, with as many places as you like
   and no exponent. A point needs a digit on each side, so `.5` is refused. Latitudes are from -90 to
   90, and longitudes from -180 to 180.
-- Any other column's name may be empty or repeated. Its cells may be empty, and may have line breaks
-  if they're quoted.
+- Any other column's name may be empty or repeated. That name and the column's cells may hold any text
+  without a CR or an LF.
 
 ## The layout of a packed file
 | Field | Bytes | |
@@ -147,21 +146,22 @@ then the added ones, and take each run from that line in turn. Coordinates are c
 of steps, so nothing is rounded again. The result has to have the new fingerprint.
 
 ## What's proved
-A *row* here is a row as CSV reads it. Lines that stray quotes have swallowed aren't rows, so it isn't
-proved that they come back or are refused. See Limits.
+A *row* here is a row as CSV reads it, which may cover several lines.
 
 The whole trip (src/trip.stet):
 - From list to packed file to list, every row comes back in its place, with its label, and within
   half a step of what it said, however long the route is.
 - Unpacking any accepted file, and packing that list at the file's precision, gives the same bytes.
 - An export that's accepted packs to the same bytes as a plain list of its labels and coordinates.
+- In a list that's accepted, no cell of any row or column joins the text of two lines, so stray quotes
+  can't have swallowed one. That's for any `--label` without a control character inside it.
 
 Lists:
 - A list is accepted if all of these hold, and is otherwise refused whole:
   - It's CSV in UTF-8, and its header has each of the three columns once.
   - Every later row has as many cells as the header, and a valid label, latitude and longitude, as
     under "The text layout".
-  - No cell that's left out looks like a stop, as under Limits.
+  - No cell that's left out has a CR or an LF, even in the header.
 - No column is used for two of the three. A plain list of valid rows is always accepted, with no need
   for `--label`.
 - Each row becomes one stop, in order, with its own label. Its coordinates are rounded to the nearest
@@ -210,7 +210,6 @@ The commands:
 ## What's only tested
 - That a valid command line is accepted, what its options are called, their defaults, and which names
   `--label` refuses.
-- That stray quotes in rows that are otherwise valid are caught, and that most notes are let through.
 - That a plain list packs to the bytes that it did before columns were found by name.
 - Telling whether the output is an input's own file or a terminal, even by a link or a redirect.
 - That an output file is replaced whole or not at all, even after a kill, a power cut or a failing

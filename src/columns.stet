@@ -68,6 +68,23 @@ fn is_coordinate_name(name: Str) -> Bool {
 
 fn normalized(name: Str) -> Text { name.trim().lower_ascii() }
 
+// A column's name has no line break or other byte below a space, unless it was sought with one.
+pub proof fn name_is_printable(header: [List<u8>], column: Column) {
+  require is_once_in(header, column)
+  require if column is :label(sought) {
+    every byte in sought.bytes.trim() { byte >= ' ' }
+  }
+
+  claim every byte in header[place_in(header, column)].trim() { byte >= ' ' }
+
+  name = header[place_in(header, column)]
+  prove is_name_of(name, column)
+  prove every byte in key_of(name) { byte >= ' ' }
+  prove every i, byte in name.trim() { byte >= ' ' } by {
+    prove key_of(name)[i] == byte.lower_ascii()
+  }
+}
+
 // ## What a header means
 
 pub spec data Places { count: Int, label: Int, latitude: Int, longitude: Int }

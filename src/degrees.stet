@@ -86,6 +86,22 @@ pub proof fn exact_text_is_coordinate(steps: Steps, text: [u8], axis: Axis, prec
   claim text.trim() == text
 }
 
+// A coordinate has no line break or other byte below a space.
+pub proof fn coordinate_is_printable(text: [u8], axis: Axis) {
+  require is_coordinate(text, axis)
+
+  claim every byte in text { byte >= ' ' }
+
+  whole = whole_part(text)
+  prove every i, byte in without_sign(text) { byte >= ' ' } by {
+    if i < whole.size {
+      prove byte == whole[i]
+    } else if i > whole.size {
+      prove byte == fraction_part(text)[i - whole.size - 1]
+    }
+  }
+}
+
 // Rounding doesn't move a text that's already on a step.
 pub proof fn exact_text_is_not_moved(steps: Int, rounded: Int, text: [u8], precision: Precision) {
   require is_exactly(steps, text, precision), is_within_half_a_step(rounded, text, precision)

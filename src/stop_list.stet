@@ -4,8 +4,8 @@
 import csv
 import ./columns { Columns, LabelName, Places, bytes_of, default_label }
 import ./degrees { Axis, Precision, Steps }
+import ./left_out
 import ./route { Label, Route, Stop }
-import ./stray_quotes
 
 part proofs/stop_list
 
@@ -21,7 +21,7 @@ pub type Problem =
   | wrong_cell_count(expected: Int, found: Int)
   | bad_label
   | bad_coordinate(Axis, degrees.Problem)
-  | hidden_stop
+  | bad_left_out(left_out.Problem)
 
 // Reads a whole list, or fails at its first mistake. Each stop is rounded from its own text, so its
 // error doesn't depend on any other stop's.
@@ -134,7 +134,7 @@ fn parse_header(cells: [Text], label_name: LabelName) -> Columns fails Problem {
   }
 
   layout = columns.find(cells, label_name) catch problem { fail :bad_header(problem) }
-  if stray_quotes.hide_a_stop(cells, layout) { fail :hidden_stop }
+  left_out.check(cells, layout) catch problem { fail :bad_left_out(problem) }
   layout
 }
 
@@ -152,7 +152,7 @@ fn parse_stop(cells: [Text], layout: Columns, precision: Precision) -> Stop fail
     longitude: parse_coordinate(cells[layout.longitude], :longitude, precision),
   }
 
-  if stray_quotes.hide_a_stop(cells, layout) { fail :hidden_stop }
+  left_out.check(cells, layout) catch problem { fail :bad_left_out(problem) }
   stop
 }
 
@@ -188,14 +188,14 @@ spec fn is_csv(list: [u8]) -> Bool { csv.is_table(csv.without_bom(list, true), '
 
 spec fn is_header(row: [List<u8>], label_name: Str) -> Bool {
   columns.has_columns(row, label_name)
-    and not stray_quotes.is_hiding_a_stop(row, columns.places_in(row, label_name))
+    and left_out.are_sound(row, columns.places_in(row, label_name))
 }
 
 pub spec fn rows_of(list: [u8]) -> List<List<List<u8>>> {
   csv.table_of(csv.without_bom(list, true), ',')
 }
 
-spec fn places_of(list: [u8], label_name: Str) -> Places {
+pub spec fn places_of(list: [u8], label_name: Str) -> Places {
   columns.places_in(rows_of(list).first() else [], label_name)
 }
 
@@ -219,7 +219,7 @@ spec fn three_cells(row: [List<u8>], places: Places) -> List<List<u8>> {
 spec fn is_good_row(row: [List<u8>], places: Places) -> Bool {
   row.size == places.count
     and is_stop_row(three_cells(row, places))
-    and not stray_quotes.is_hiding_a_stop(row, places)
+    and left_out.are_sound(row, places)
 }
 
 // A list whose header is label,latitude,longitude, as `format` writes.
@@ -286,6 +286,6 @@ fn Problem.message(self) -> Text {
       "the {axis.name} isn't a decimal number, such as -12.345"
     :bad_coordinate(axis, :out_of_range) =>
       "the {axis.name} isn't from -{axis.max_degrees} to {axis.max_degrees}"
-    :hidden_stop => "a quoted cell runs over another stop's line, so look for a stray quote"
+    :bad_left_out(problem) => problem.message
   }
 }

@@ -52,7 +52,7 @@ test "a row's mistakes are reported as label, latitude, longitude, wherever thos
 }
 
 test "a row needs all of the header's cells, even those that aren't packed" {
-  start = "label,lat,lng,notes\nDepot,1,2,\"Ring\ntwice\"\n"
+  start = "label,lat,lng,notes\nDepot,1,\"2\n\",Ring twice\n"
   expect refusal(start + "a,1,2\n") == "line 4: expected 4 cells, as in the header, but found 3"
   expect refusal(start + "a,1,2,,\n") == "line 4: expected 4 cells, as in the header, but found 5"
 }
@@ -100,7 +100,7 @@ test "an export gives the same route as its plain list, with any other columns i
 
 // ## Line breaks in the columns that aren't packed
 
-const swallowed = "a quoted cell runs over another stop's line, so look for a stray quote"
+const swallowed = "a cell has a line break, so look for a stray quote"
 
 test "stray quotes in another column can't swallow stops, wherever it is" {
   position = each(0..=3)
@@ -164,16 +164,24 @@ test "a swallowed stop is noticed even if the line with the closing quote has no
   expect refusal("label,lat,lng,notes\na,1,2,\"x\nb,3,4,\nc,,,12\"\n") == "line 2: {swallowed}"
 }
 
-test "a note or a column's name may have line breaks, commas and numbers" {
+test "a note or a column's name can't have a line break, even if it's a real one" {
   note = each(
     "\n",
+    "\r",
     "Ring twice\r\nthen wait",
     "Ring, knock, wait, call\nthen leave it, sign, note it, and go\n",
     "Gate codes\n1,2,3",
     "Order numbers\n481,482,483,484",
-    "Quay,3,4,on one line",
   )
 
+  expect refusal("label,lat,lng,\"{note}\"\nDepot,1,2,\n") == "line 1: {swallowed}"
+  expect refusal("\"{note}\",label,lat,lng\n,Depot,1,2\n") == "line 1: {swallowed}"
+  expect refusal("label,lat,lng,notes\nDepot,1,2,\"{note}\"\n") == "line 2: {swallowed}"
+  expect refusal("notes,label,lat,lng\n\"{note}\",Depot,1,2\n") == "line 2: {swallowed}"
+}
+
+test "a note or a column's name may have commas and numbers" {
+  note = each("Quay,3,4,on one line", "Flats 2, 4, 6, 8, 10")
   expected = first_line + "Depot,1,2\n"
   expect format(parse("label,lat,lng,\"{note}\"\nDepot,1,2,\"{note}\"\n", 0)) == expected
   expect format(parse("\"{note}\",label,lat,lng\n\"{note}\",Depot,1,2\n", 0)) == expected

@@ -1,6 +1,7 @@
 // The rules about a whole trip, from a list to a packed file and back. This module is only proofs.
 import ./columns { LabelName }
 import ./degrees { Precision }
+import ./left_out
 import ./packed
 import ./stop_list { later_rows, rows_of, stop_rows }
 
@@ -23,12 +24,32 @@ pub proof fn every_stop_comes_back(list: [u8], precision: Precision, label_name:
 }
 
 // Stray quotes lose a stop by making one cell of two lines' text. No accepted list has such a cell,
-// in any column, unless `--label` asks for one by name.
+// in any column, unless `--label` names a column with a control character.
 pub proof fn no_line_is_swallowed(list: [u8], label_name: LabelName) {
-  require stop_list.is_list(list, label_name), is_from_one_line(label_name)
+  require stop_list.is_list(list, label_name), every byte in label_name.bytes.trim() { byte >= ' ' }
 
   claim every row in rows_of(list) {
     every cell in row { is_from_one_line(cell) }
+  }
+
+  prove every i, row in rows_of(list) {
+    every cell in row { is_from_one_line(cell) }
+  } by {
+    places = stop_list.places_of(list, label_name)
+    if i == 0 {
+      columns.name_is_printable(row, :label(label_name))
+      columns.name_is_printable(row, :coordinate(:latitude))
+      columns.name_is_printable(row, :coordinate(:longitude))
+    } else {
+      prove row == later_rows(list)[i - 1]
+      degrees.coordinate_is_printable(row[places.latitude].trim(), :latitude)
+      degrees.coordinate_is_printable(row[places.longitude].trim(), :longitude)
+    }
+
+    prove is_from_one_line(row[places.label])
+    prove is_from_one_line(row[places.latitude])
+    prove is_from_one_line(row[places.longitude])
+    prove left_out.are_sound(row, places)
   }
 }
 

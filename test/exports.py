@@ -7,12 +7,22 @@ import random
 import subprocess
 
 
-def pack(text, *options):
-    done = subprocess.run(
+def run_pack(text, *options):
+    return subprocess.run(
         [os.environ["PROGRAM"], "pack", *options], input=text.encode(), capture_output=True, timeout=60
     )
+
+
+def pack(text, *options):
+    done = run_pack(text, *options)
     assert done.returncode == 0, done.stderr
     return done.stdout
+
+
+def refusal(text):
+    done = run_pack(text)
+    assert (done.returncode, done.stdout) == (1, b""), done.returncode
+    return done.stderr.decode()
 
 
 def list_of(rows):
@@ -37,13 +47,19 @@ def check(stop_count, other_count, notes):
 
 
 rng = random.Random(1)
-NOTES = ["", "12.5", 'Ring twice, then "wait"', "Side door,\r\nthen\tup\nthe stairs"]
+NOTES = ["", "12.5", 'Ring twice, then "wait"', "Side door,\tthen up the stairs"]
 for other_count in range(20):
     check(50, other_count, NOTES)
 
 check(250_000, 5, NOTES)
 check(3, 200_000, NOTES)
-check(3, 1, ["," * 1_000_000 + "\n" * 1_000_000])
+check(3, 1, ["," * 1_000_000 + "\t" * 1_000_000])
+
+# Stray quotes are noticed however far apart they are.
+swallowed = "Quay,53.9,-1.6,\n" * 250_000
+assert refusal(f'label,lat,lng,notes\nDepot,53.8,-1.5,"Ring\n{swallowed}Farm,53.6,-1.8,12"\n') == (
+    "routepack: line 2: a cell has a line break, so look for a stray quote\n"
+)
 
 # These bytes came from the program as it was before it found columns by name.
 assert pack("label,latitude,longitude\n").hex() == "505352010105987fd517"
