@@ -296,6 +296,17 @@ test "stray quotes that would lose or move a stop refuse the list" with scenario
   })
 }
 
+test "a block of zero bytes that would lose a stop refuses the list" with scenarios {
+  input = "Order,Address,Lng,Lat,Notes\n1,Depot,-1.5,53.8,\n2,Quay,-1.6,53.9,Ring"
+    + "\u{0}".repeat(24)
+    + "door\n4,Farm,-1.8,53.6,\n"
+
+  with_tool(() => {
+    expect run_command("pack --label address", input: input)
+      == refusal(1, "line 3: a cell has a zero byte, so the file may be damaged")
+  })
+}
+
 // ## Updates
 
 const morning = """
