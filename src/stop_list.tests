@@ -191,3 +191,20 @@ test "a line break in the spaces around a coordinate or a name is allowed" {
   expect format(parse("\"label\n\",latitude,longitude\na,\"\n1\",\"2\r\n\"\n", 0))
     == first_line + "a,1,2\n"
 }
+
+// ## Zero bytes
+
+test "a list is refused wherever a block of it is zeroed, by the line where the block starts" {
+  position = each(0..=4)
+  block_size = each(1, 7, 32, 64)
+  note = each("Ring twice at the side door", "\"Ring twice, then wait\"")
+  list = List.filled_by(5, i => line_with(note, position, i, :nothing) + "\r\n").join("").bytes
+  expect parse(list, 5).stops.size == 4
+
+  for start in 0..list.size {
+    end = min(start + block_size, list.size)
+    damaged = concat([list[..start], List.filled(end - start, u8(0)), list[end..]])
+    line = 1 + list[..start].count(byte => byte == '\n')
+    expect refusal(damaged).starts_with("line {line}: ")
+  }
+}

@@ -23,8 +23,8 @@ pub proof fn every_stop_comes_back(list: [u8], precision: Precision, label_name:
   }
 }
 
-// Stray quotes lose a stop by making one cell of two lines' text. No accepted list has such a cell,
-// in any column, unless `--label` names a column with a control character.
+// Stray quotes and zeroed bytes lose a stop by making one cell of two lines' text. No accepted list
+// has such a cell, in any column, unless `--label` names a column with a control character.
 pub proof fn no_line_is_swallowed(list: [u8], label_name: LabelName) {
   require stop_list.is_list(list, label_name), every byte in label_name.bytes.trim() { byte >= ' ' }
 
@@ -93,6 +93,7 @@ spec fn is_same_stop(sent: [List<u8>], back: [List<u8>], precision: Int) -> Bool
     and degrees.are_within_half_a_step(back[2], sent[2].trim(), precision)
 }
 
+// A zero byte may be where a line break was.
 spec fn is_from_one_line(cell: [u8]) -> Bool {
-  every byte in cell.trim() { byte != '\n' and byte != '\r' }
+  every byte in cell.trim() { byte != '\n' and byte != '\r' and byte != 0 }
 }
