@@ -18,8 +18,8 @@
 9. An export that's accepted packs to the same bytes as a plain three-column list of its stops.
 10. Without `--label`, every list that was accepted when its header had to be
     `label,latitude,longitude` packs to the same bytes as it did then.
-11. Stray quotes in a column that's left out never lose or move a stop. The whole list is refused
-    instead.
+11. Stray quotes or zero bytes in a column that's left out never lose or move a stop. The whole list
+    is refused instead.
 12. Every list that's accepted packs to the same bytes as it did when a cell that's left out could
     hold any text, and every plain list that was accepted then still is.
 
@@ -38,7 +38,8 @@
   reported ahead of any other mistake. A row that covers several lines is reported by its first.
 - Within a row, a wrong number of cells is reported first, and then the label, the latitude and the
   longitude, whatever the order of the columns. In the header, a missing or repeated column is first.
-  The cells that aren't packed come last, from the left.
+  The cells that aren't packed come last, from the left. If one has both a line break and a zero
+  byte, it's reported by whichever comes first in it.
 - The output can't be a file that any input is read from, whether they're named, linked or
   redirected. `-o` replaces any other file without asking.
 - `pack`, `diff` and `apply` won't write to standard output if that's a terminal, even if `-o` names

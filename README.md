@@ -113,7 +113,8 @@ header. `unpack` always writes the header `label,latitude,longitude`, which make
   and no exponent. A point needs a digit on each side, so `.5` is refused. Latitudes are from -90 to
   90, and longitudes from -180 to 180.
 - Any other column's name may be empty or repeated. That name and the column's cells may hold any text
-  without a CR or an LF.
+  without a CR, an LF or a zero byte, which a broken download can leave. Tabs and other control
+  characters are allowed.
 
 ## The layout of a packed file
 | Field | Bytes | |
@@ -153,15 +154,16 @@ The whole trip (src/trip.stet):
   half a step of what it said, however long the route is.
 - Unpacking any accepted file, and packing that list at the file's precision, gives the same bytes.
 - An export that's accepted packs to the same bytes as a plain list of its labels and coordinates.
-- In a list that's accepted, no cell of any row or column joins the text of two lines, so stray quotes
-  can't have swallowed one. That's for any `--label` without a control character inside it.
+- In a list that's accepted, no cell of any row or column has a zero byte, or a line break between two
+  pieces of text. So neither stray quotes nor a block of zeros can have joined two lines' text. That's
+  for any `--label` without a control character inside it.
 
 Lists:
 - A list is accepted if all of these hold, and is otherwise refused whole:
   - It's CSV in UTF-8, and its header has each of the three columns once.
   - Every later row has as many cells as the header, and a valid label, latitude and longitude, as
     under "The text layout".
-  - No cell that's left out has a CR or an LF, even in the header.
+  - No cell that's left out has a CR, an LF or a zero byte, even in the header.
 - No column is used for two of the three. A plain list of valid rows is always accepted, with no need
   for `--label`.
 - Each row becomes one stop, in order, with its own label. Its coordinates are rounded to the nearest

@@ -208,3 +208,36 @@ test "a list is refused wherever a block of it is zeroed, by the line where the 
     expect refusal(damaged).starts_with("line {line}: ")
   }
 }
+
+const zeroed = "a cell has a zero byte, so the file may be damaged"
+
+test "any other control character is allowed in a note or a column's name" {
+  byte = u8(each(0..128))
+  note = if byte == '"' { "\"\"" } else { "{Char(byte)}" }
+  (in_header, in_row) = match byte {
+    0 => ("line 1: {zeroed}", "line 2: {zeroed}")
+    '\r' | '\n' => ("line 1: {swallowed}", "line 2: {swallowed}")
+    else => ("accepted", "accepted")
+  }
+
+  expect refusal("label,lat,lng,\"{note}\"\nDepot,1,2,\n") == in_header
+  expect refusal("label,lat,lng,notes\nDepot,1,2,\"{note}\"\n") == in_row
+}
+
+test "a line break or a zero byte is reported after a row's other mistakes" {
+  note = each("\"\n\"", "\u{0}")
+  start = "notes,label,lat,lng\n{note},"
+  expect refusal(start + "a,1\n") == "line 2: expected 4 cells, as in the header, but found 3"
+  expect refusal(start + "\t,1,2\n")
+    == "line 2: the label has a line break or another control character"
+  expect refusal(start + "a,91,2\n") == "line 2: the latitude isn't from -90 to 90"
+  expect refusal(start + "a,1,181\n") == "line 2: the longitude isn't from -180 to 180"
+  expect refusal("{note},lat,lng\n") == "line 1: the header has no column called \"label\""
+}
+
+test "of a line break and a zero byte, the leftmost is reported" {
+  (first, second, message) = each(("\n", "\u{0}", swallowed), ("\u{0}", "\n", zeroed))
+  start = "notes,label,lat,lng,driver\n"
+  expect refusal(start + "\"Ring{first}\",a,1,2,\"{second}\"\n") == "line 2: {message}"
+  expect refusal(start + ",a,1,2,\"{first}{second}\"\n") == "line 2: {message}"
+}
