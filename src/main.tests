@@ -307,6 +307,21 @@ test "a block of zero bytes that would lose a stop refuses the list" with scenar
   })
 }
 
+test "a good row isn't blamed for a stray quote above it" with scenarios {
+  input = """
+    Order,Address,Lng,Lat,Notes
+    1,Depot,-1.5,53.8,"Ring twice
+    2,Quay,-1.6,53.9,
+    3,"4 Mill Road, Leeds",-1.7,53.7,
+
+    """
+
+  with_tool(() => {
+    expect run_command("pack --label address", input: input)
+      == refusal(1, "line 2: there's text after a cell's closing quote")
+  })
+}
+
 // ## Updates
 
 const morning = """
