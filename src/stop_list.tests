@@ -69,6 +69,28 @@ test "one bad line refuses the list, and is named" {
   expect refusal(concat([start, [0xff], ",1,2\n"])) == "line 4: the text isn't UTF-8"
 }
 
+test "a mistake in quoting, or a lone CR, is reported by the first line of its row" {
+  above = each("", "\u{feff}\r\n\n", first_line, first_line + "Depot,\"1\n\n\",2\r\n\r\n\n")
+
+  earlier_cells = each("", "a,", "\"a\nb\",", "\"\r\n\",\"\n\n\",")
+  (cell, message) = each(
+    ("12\"", "an unquoted cell contains a quote"),
+    ("\"a\"b", "there's text after a cell's closing quote"),
+    ("\"a\n\nb\"c", "there's text after a cell's closing quote"),
+    ("\"a\nb", "a quote isn't closed"),
+    ("\ra", "a CR isn't followed by an LF"),
+    ("\"a\nb\"\rc", "a CR isn't followed by an LF"),
+  )
+
+  expect refusal(above + earlier_cells + cell + "\nQuay,3,4\n")
+    == "line {1 + above.count("\n")}: {message}"
+}
+
+test "text that isn't UTF-8 is reported first, and by its own line" {
+  expect refusal(concat([first_line, "12\",1,2\n\"a\n", [0xff], "\",1,2\n"]))
+    == "line 4: the text isn't UTF-8"
+}
+
 test "stray quotes can't merge two stops into one" {
   expect refusal(first_line + "\"a,1,2\nb\",3,4\n")
     == "line 2: the label has a line break or another control character"
