@@ -35,7 +35,8 @@
 - A label may be empty or repeated. A header alone is a route with no stops, but an empty input is
   refused.
 - A refused list is reported by the line number of its first mistake. Text that isn't UTF-8 is
-  reported ahead of any other mistake. A row that covers several lines is reported by its first.
+  reported ahead of any other mistake, by its own line. Otherwise a row that covers several lines is
+  reported by its first, even for a mistake in quoting or a lone CR.
 - Within a row, a wrong number of cells is reported first, and then the label, the latitude and the
   longitude, whatever the order of the columns. In the header, a missing or repeated column is first.
   The cells that aren't packed come last, from the left. If one has both a line break and a zero

@@ -123,8 +123,9 @@ pub proof fn plain_list_is_read_as_it_stands(list: [u8]) {
   claim is_list(list, default_label) and stop_rows(list, default_label) == later_rows(list)
 }
 
+// A stray quote is often noticed many lines later, so this reports the line where the row starts.
 fn next_row(edit rows: csv.Reader) -> Bool fails Mistake {
-  rows.next() catch e { fail Mistake { line: e.line, problem: :bad_csv(e.kind) } }
+  rows.next() catch e { fail Mistake { line: rows.line, problem: :bad_csv(e.kind) } }
 }
 
 fn parse_header(cells: [Text], label_name: LabelName) -> Columns fails Problem {
