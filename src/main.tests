@@ -322,6 +322,19 @@ test "a good row isn't blamed for a stray quote above it" with scenarios {
   })
 }
 
+test "an export that has lost its line breaks is refused" with scenarios {
+  input = "Order,Address,Lng,Lat,Notes 481201,\"4 Mill Road, Leeds\",-1.570205,53.820115,"
+    + "Ring twice ,Depot,-1.548567,53.801277,\n"
+
+  with_tool(() => {
+    expect run_command("pack --label address", input: input) == refusal(
+      1,
+      "line 1: the header has a number for a column's name, and no row follows it, "
+        + "so line breaks may be missing",
+    )
+  })
+}
+
 // ## Updates
 
 const morning = """
