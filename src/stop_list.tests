@@ -101,6 +101,20 @@ test "any route reads back from its text" (sketches: List<Sketch>, precision: Pr
   expect parse(format(route), precision) == route
 }
 
+// The route's list, with a column more for each filler, and with its columns shuffled.
+fn export_of(route: Route, fillers: [Text], seed: u64) -> Text {
+  var order = List.filled_by(3 + fillers.size, i => i), rng = random.new(seed)
+  rng.shuffle(edit order)
+
+  var export = "\u{feff}"
+  for i, row in csv.rows(format(route), ',') {
+    cells = row + if i % 2 == 0 { fillers } else { fillers.reversed() }
+    csv.add_exact_row(edit export, order.map(position => cells[position]), ',', :crlf)
+  }
+
+  export
+}
+
 test "an export gives the same route as its plain list, with any other columns in any order" (
   sketches: List<Sketch>,
   others: List<List<Piece>>,
@@ -108,16 +122,7 @@ test "an export gives the same route as its plain list, with any other columns i
 ) {
   fine = route_of(sketches, 7)
   fillers = others.map(pieces => pieces.map(piece => piece.text).join(""))
-  var order = List.filled_by(3 + fillers.size, i => i), rng = random.new(seed)
-  rng.shuffle(edit order)
-
-  var export = "\u{feff}"
-  for i, row in csv.rows(format(fine), ',') {
-    cells = row + if i % 2 == 0 { fillers } else { fillers.reversed() }
-    csv.add_exact_row(edit export, order.map(position => cells[position]), ',', :crlf)
-  }
-
-  expect parse(export, 5) == parse(format(fine), 5)
+  expect parse(export_of(fine, fillers, seed), 5) == parse(format(fine), 5)
 }
 
 // ## Line breaks in the columns that aren't packed
@@ -262,4 +267,19 @@ test "of a line break and a zero byte, the leftmost is reported" {
   start = "notes,label,lat,lng,driver\n"
   expect refusal(start + "\"Ring{first}\",a,1,2,\"{second}\"\n") == "line 2: {message}"
   expect refusal(start + ",a,1,2,\"{first}{second}\"\n") == "line 2: {message}"
+}
+
+// ## Lost line breaks
+
+test "a list of stops is refused without its line breaks, whatever took their place" (
+  first: Sketch,
+  rest: List<Sketch>,
+  others: List<Piece>,
+  seed: u64,
+) {
+  route = route_of([first] + rest, 7)
+  export = export_of(route, others.map(piece => piece.text), seed)
+  for replacement in ["", " ", ",", "\t", "\u{85}"] {
+    expect parse(export.replace("\r\n", replacement), 5) fails Mistake { line: 1, .. }
+  }
 }
