@@ -32,8 +32,10 @@
 - The name after `--label` is blank if it has only spaces, including Unicode's. If `--label` is
   repeated, the last one counts.
 - A cell that isn't packed still has to be UTF-8 and well-formed CSV.
-- A label may be empty or repeated. A header alone is a route with no stops, but an empty input is
-  refused.
+- A label may be empty or repeated. An empty input is refused.
+- A header alone is a route with no stops, unless README.md's limit on a number for a column's name
+  refuses it. That's reported after the header's other mistakes. Empty lines don't count as rows, and
+  the name may have spaces around it, as a coordinate may.
 - A refused list is reported by the line number of its first mistake. Text that isn't UTF-8 is
   reported ahead of any other mistake, by its own line. Otherwise a row that covers several lines is
   reported by its first, even for a mistake in quoting or a lone CR.

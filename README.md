@@ -89,6 +89,11 @@ four billion of getting past a checksum. A difference of one byte is always noti
   stops between them. Put such a note on one line, or export without its column.
 - Two mistakes in one line can cancel out. If stray quotes join two of its cells, and an unquoted comma
   splits another, it has the right number of cells, and is read as it stands.
+- A header with no row after it is refused if a column that isn't packed has a name that would be a
+  valid longitude, such as `53.8` or `12`, since that's how an export reads once it has lost its line
+  breaks. So such an export can't be packed on a day with no orders. A name such as `2027` is fine,
+  and so is any name when rows follow. An export that has lost only some of its line breaks is refused
+  only if that leaves a row with a mistake, such as a wrong number of cells.
 - `cat stops.csv | routepack pack -o stops.csv` replaces the list, since a pipe doesn't say where its
   bytes came from.
 - A list doesn't carry its precision. A route that's packed with `-p 7`, unpacked, and packed again
@@ -164,6 +169,7 @@ Lists:
   - Every later row has as many cells as the header, and a valid label, latitude and longitude, as
     under "The text layout".
   - No cell that's left out has a CR, an LF or a zero byte, even in the header.
+  - If no row follows the header, no column that's left out has a valid longitude for its name.
 - No column is used for two of the three. A plain list of valid rows is always accepted, with no need
   for `--label`.
 - Each row becomes one stop, in order, with its own label. Its coordinates are rounded to the nearest
@@ -212,6 +218,7 @@ The commands:
 ## What's only tested
 - That a valid command line is accepted, what its options are called, their defaults, and which names
   `--label` refuses.
+- That an export with stops always breaks one of those rules once it has lost all its line breaks.
 - That a plain list packs to the bytes that it did before columns were found by name.
 - Telling whether the output is an input's own file or a terminal, even by a link or a redirect.
 - That an output file is replaced whole or not at all, even after a kill, a power cut or a failing

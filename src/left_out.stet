@@ -8,6 +8,7 @@
 // Nothing tells that from a real note of two lines, so both are refused. A block of zero bytes, as
 // from a broken download, can join two rows' notes in the same way.
 import ./columns { Columns, Places, bytes_of }
+import ./degrees
 
 const forbidden = ascii_set("\r\n\u{0}")
 
@@ -27,6 +28,23 @@ pub fn check(cells: [Text], layout: Columns) fails Problem {
   }
 }
 
+// A list that has lost its line breaks is all header, with its stops' coordinates among the names.
+// Every latitude is a valid longitude too.
+pub fn has_coordinate(cells: [Text], layout: Columns) -> Bool {
+  claim result == is_any_a_coordinate(bytes_of(cells), layout.places())
+
+  for position, cell in cells {
+    if not layout.is_packed(position) and is_longitude(cell) { return true }
+  }
+
+  false
+}
+
+fn is_longitude(cell: [u8]) -> Bool {
+  _ = degrees.parse(cell.trim(), :longitude, 0) catch _ { return false }
+  true
+}
+
 // ## What those cells may hold
 
 pub spec fn are_sound(row: [List<u8>], places: Places) -> Bool {
@@ -34,6 +52,12 @@ pub spec fn are_sound(row: [List<u8>], places: Places) -> Bool {
     if is_left_out(position, places) {
       every byte in cell { byte != '\r' and byte != '\n' and byte != 0 }
     }
+  }
+}
+
+pub spec fn is_any_a_coordinate(row: [List<u8>], places: Places) -> Bool {
+  any position in 0..row.size {
+    is_left_out(position, places) and degrees.is_coordinate(row[position].trim(), :longitude)
   }
 }
 

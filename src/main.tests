@@ -335,6 +335,21 @@ test "an export that has lost its line breaks is refused" with scenarios {
   })
 }
 
+test "a sound export may have a number for a column's name, and tabs in its notes" with scenarios {
+  no_rows = "Order,Address,Lng,Lat,Notes,2027\r\n"
+  day = "Order,Address,Lng,Lat,Notes,12\r\n"
+    + "1,Depot,-1.5485,53.8015,\"Flats 2, 4, 6, 8, 10\tPipe of 12\"\"\",x\r\n"
+    + "2,Quay,-1.6,53.9,,\r\n"
+
+  with_tool(() => {
+    expect run_command("pack --label address -o none.psr", input: no_rows) == CommandResult {}
+    expect run_command("unpack none.psr") == CommandResult { stdout: header }
+    expect run_command("pack --label address -p 3 -o day.psr", input: day) == CommandResult {}
+    expect run_command("unpack day.psr")
+      == CommandResult { stdout: header + "Depot,53.802,-1.549\nQuay,53.900,-1.600\n" }
+  })
+}
+
 // ## Updates
 
 const morning = """

@@ -22,6 +22,7 @@ pub type Problem =
   | bad_label
   | bad_coordinate(Axis, degrees.Problem)
   | bad_left_out(left_out.Problem)
+  | lost_line_breaks
 
 // Reads a whole list, or fails at its first mistake. Each stop is rounded from its own text, so its
 // error doesn't depend on any other stop's.
@@ -42,10 +43,12 @@ pub fn parse(input: [u8], precision: Precision, label_name: LabelName = default_
     fail Mistake { line: rows.line, problem: :no_header(label_name) }
   }
 
+  header_line = rows.line
   layout = parse_header(rows.row, label_name) catch problem {
-    fail Mistake { line: rows.line, problem }
+    fail Mistake { line: header_line, problem }
   }
 
+  has_coordinate_in_header = left_out.has_coordinate(rows.row, layout)
   prove layout.places() == places_of(input, label_name)
   var stops = List<Stop>()
   while next_row(edit rows) {
@@ -63,6 +66,10 @@ pub fn parse(input: [u8], precision: Precision, label_name: LabelName = default_
     prove bytes_of(rows.row) == later_rows(input)[stops.size]
     prove is_stop_of(stop, stop_rows(input, label_name)[stops.size], precision)
     stops.push(stop)
+  }
+
+  if stops.is_empty() and has_coordinate_in_header {
+    fail Mistake { line: header_line, problem: :lost_line_breaks }
   }
 
   Route { precision, stops }
@@ -180,6 +187,9 @@ pub spec fn is_list(list: [u8], label_name: Str) -> Bool {
     and rows_of(list).size > 0
     and is_header(rows_of(list)[0], label_name)
     and every row in later_rows(list) { is_good_row(row, places_of(list, label_name)) }
+    and if later_rows(list).size == 0 {
+      not left_out.is_any_a_coordinate(rows_of(list)[0], places_of(list, label_name))
+    }
 }
 
 // The library's limit on the cells in a row, which is too large to matter and has no public name.
@@ -288,5 +298,7 @@ fn Problem.message(self) -> Text {
     :bad_coordinate(axis, :out_of_range) =>
       "the {axis.name} isn't from -{axis.max_degrees} to {axis.max_degrees}"
     :bad_left_out(problem) => problem.message
+    :lost_line_breaks => "the header has a number for a column's name, and no row follows it, "
+      + "so line breaks may be missing"
   }
 }

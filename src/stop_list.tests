@@ -283,3 +283,29 @@ test "a list of stops is refused without its line breaks, whatever took their pl
     expect parse(export.replace("\r\n", replacement), 5) fails Mistake { line: 1, .. }
   }
 }
+
+test "a header alone is refused by its own line if a name would be a longitude" {
+  name = each("53.8", "0", "-180", "+180.0", " 12\t")
+  for header_row in ["{name},label,lat,lng", "label,lat,lng,notes,\"{name}\""] {
+    expect parse(header_row, 5) fails Mistake { line: 1, problem: :lost_line_breaks }
+    expect parse("\n\r\n{header_row}\n\n\r\n", 5) fails Mistake {
+      line: 3,
+      problem: :lost_line_breaks,
+    }
+  }
+
+  expect refusal("label,lat,lng,{name}\nDepot,1,2,\n") == "accepted"
+  expect refusal("label,lat,lng,{name}\nDepot,1,2\n")
+    == "line 2: expected 4 cells, as in the header, but found 3"
+}
+
+test "any other header alone is a route with no stops" {
+  name = each("", "2027", "180.000001", ".5", "1e1", "12 kg")
+  expect parse("label,lat,lng,{name}\n", 5).stops.is_empty()
+  expect parse("12,lat,lng,{name}\n", 5, "12").stops.is_empty()
+}
+
+test "a header's other mistakes are reported ahead of lost line breaks" {
+  expect refusal("12,lat,lng\n") == "line 1: the header has no column called \"label\""
+  expect refusal("12,label,lat,lng,\u{0}\n") == "line 1: {zeroed}"
+}

@@ -61,6 +61,9 @@ assert refusal(f'label,lat,lng,notes\nDepot,53.8,-1.5,"Ring\n{swallowed}Farm,53.
     "routepack: line 2: a cell has a line break, so look for a stray quote\n"
 )
 
+# A long export that has lost its line breaks is one header of 750,000 names.
+assert "line breaks may be missing" in refusal(f"label,lat,lng,notes\n{swallowed}".replace("\n", " "))
+
 # These bytes came from the program as it was before it found columns by name.
 assert pack("label,latitude,longitude\n").hex() == "505352010105987fd517"
 assert pack(
