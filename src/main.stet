@@ -274,11 +274,26 @@ fn read_input(source: Path?, target: Path?) -> List<u8> fails Failure {
     }
   }
 
+  // A run goes on toward replacing a file only if standard input is known to be something else.
+  claim if succeeds and source is none and target is not none {
+    any stat_output(to) returned output {
+      to == target and any stat_input(from) returned input {
+        from == source and is_safe_to_replace(output, input)
+      }
+    }
+  }
+
   if would_overwrite(stat_input(source), stat_output(target)) {
     fail Failure { fault: :cannot_start, message: "the output would replace the input" }
   }
 
   io.reader_or_stdin(source).read_all() catch e { fail unreadable_input(e) }
+}
+
+spec fn is_safe_to_replace(output: io.Stat?, input: io.Stat?) -> Bool {
+  if output is some(file) and file.kind == :file {
+    input is some(known) and (known.kind != :file or not known.is_same_file(file))
+  }
 }
 
 fn stat_input(source: Path?) -> io.Stat? fails Failure {

@@ -1,8 +1,10 @@
 #!/usr/bin/env python3
 """Runs the built program on a system that won't let it read symbolic links.
 
-There it can't find out what its standard input is. strace stands in for such a system.
+There it can't find out what its standard input is, so it replaces no file unless its input is
+named. strace stands in for such a system.
 """
+import itertools
 import os
 import subprocess
 import sys
@@ -12,6 +14,7 @@ from pathlib import Path
 PROGRAM = os.environ["PROGRAM"]
 WITHOUT_LINKS = "strace -o /dev/null -e inject=readlinkat:error=ENOENT"
 LIST = b"label,latitude,longitude\nDepot,52.52001,13.40495\n"
+PACKED = subprocess.run([PROGRAM, "pack"], input=LIST, capture_output=True, check=True).stdout
 REFUSAL = b"routepack: can't tell whether the output would replace the input, so name the input file\n"
 
 if subprocess.run(f"{WITHOUT_LINKS} true", shell=True, capture_output=True).returncode != 0:
@@ -29,5 +32,34 @@ def run_with_files(line, files):
         return done.returncode, done.stderr, {file.name: file.read_bytes() for file in Path(folder).iterdir()}
 
 
-outcome = run_with_files("routepack pack -o stops.csv < stops.csv", {"stops.csv": LIST})
-assert outcome == (2, REFUSAL, {"stops.csv": LIST}), outcome
+# These are shell lines, in which {} is the command and its output.
+UNNAMED_INPUTS = ["routepack {} < in", "routepack {} - < in", "routepack {} <> in", "cat in | routepack {}"]
+
+failures = []
+for command, data, converted in (("pack", LIST, PACKED), ("unpack", PACKED, LIST)):
+    before = {"in": data, "old": b"yesterday's route", "empty": b""}
+    refused = 2, REFUSAL, before
+    outcomes = {
+        "-o in": refused,
+        '-o "$PWD/in"': refused,
+        "-o old": refused,
+        "-o empty": refused,
+        "-o new": (0, b"", before | {"new": converted}),
+        "-o /dev/null": (0, b"", before),
+        "> old": (0, b"", before | {"old": converted}),
+        "-o - > new": (0, b"", before | {"new": converted}),
+    }
+    runs = {
+        source.format(f"{command} {target}"): outcomes[target]
+        for source, target in itertools.product(UNNAMED_INPUTS, outcomes)
+    }
+
+    # Naming the input helps, as the message says.
+    runs[f"routepack {command} in -o old"] = 0, b"", before | {"old": converted}
+    runs[f"routepack {command} in -o in"] = 2, b"routepack: the output would replace the input\n", before
+    for line, expected in runs.items():
+        outcome = run_with_files(line, before)
+        if outcome != expected:
+            failures.append(f"{line}: {outcome}")
+
+assert not failures, "\n".join([*failures, f"{len(failures)} runs went wrong"])
