@@ -44,7 +44,9 @@
   The cells that aren't packed come last, from the left. If one has both a line break and a zero
   byte, it's reported by whichever comes first in it.
 - The output can't be a file that any input is read from, whether they're named, linked or
-  redirected. `-o` replaces any other file without asking.
+  redirected. `-o` replaces any other file without asking. README.md's Limits say what happens on a
+  system that won't say what standard input is. That refusal comes before the input is read, and isn't
+  given for an output that's a device or a pipe, such as /dev/null.
 - `pack`, `diff` and `apply` won't write to standard output if that's a terminal, even if `-o` names
   it. They don't check another device, such as /dev/tty.
 - `diff` and `apply` read all their inputs before they judge any. So an input that's missing, or is

@@ -25,7 +25,8 @@ file is named. Every command writes to standard output if there's no `-o`.
 
 The exit code is 0 for success, 1 if a list, a packed file or an update was refused, 2 for a wrong
 command line or an input that can't be read, and 3 if the output couldn't be written. It's also 2 if
-the output is an input's own file, or if `pack`, `diff` or `apply` would print to a terminal.
+the output is an input's own file, or might be (see Limits), or if `pack`, `diff` or `apply` would
+print to a terminal.
 
 ## Exports
 `pack` finds its three columns by name, in any order, and leaves the others out. So an order system's
@@ -96,6 +97,10 @@ four billion of getting past a checksum. A difference of one byte is always noti
   only if that leaves a row with a mistake, such as a wrong number of cells.
 - `cat stops.csv | routepack pack -o stops.csv` replaces the list, since a pipe doesn't say where its
   bytes came from.
+- Some systems won't let the program find out what its standard input is, as when it can't read
+  symbolic links. There `pack` and `unpack` won't replace any existing file with `-o` while they read
+  standard input, even from a pipe, and exit with 2. Name the input instead, or write a new file or to
+  standard output. On such a system, `>>` onto an input may go unnoticed, and add to that file.
 - A list doesn't carry its precision. A route that's packed with `-p 7`, unpacked, and packed again
   without `-p` drops to 5 places with no warning.
 - A label comes back exactly, even if it starts with `=`, which a spreadsheet may run, or has a
@@ -204,7 +209,9 @@ The commands:
   an input was refused, and 3 just when the output couldn't be looked at or written. So good
   inputs are never turned down once they've all been read.
 - Exit code 2 is given only for a wrong command line, an input that can't be read, or an output that
-  was found to be an input or a terminal.
+  was found to be an input or a terminal, or to be an existing file while the input was unknown.
+- If the system won't say what standard input is, a run doesn't read it when `-o` was found to name an
+  existing file.
 - No input can make the code that reads or writes any of the layouts panic, or the code that makes
   or applies an update.
 

@@ -177,6 +177,7 @@ spec fn had_reason_not_to_start() -> Bool {
     or io.reader_or_stdin failed _
     or io.Reader.read_all failed _
     or would_overwrite returned true
+    or might_overwrite returned true
     or (Terminal.is_terminal returned true and is_standard_output returned true)
 }
 
@@ -264,7 +265,7 @@ fn decode_route(source: Path?, file: [u8]) -> Route fails Failure {
   packed.decode(file) catch problem { fail refused_file(source, problem.message) }
 }
 
-// Packing drops digits for good, so this refuses an input that the output would replace.
+// Packing drops digits for good, so this refuses an input that the output could replace.
 fn read_input(source: Path?, target: Path?) -> List<u8> fails Failure {
   claim if succeeds {
     any io.reader_or_stdin(from) returned opened {
@@ -283,8 +284,17 @@ fn read_input(source: Path?, target: Path?) -> List<u8> fails Failure {
     }
   }
 
-  if would_overwrite(stat_input(source), stat_output(target)) {
+  (input_file, output_file) = (stat_input(source), stat_output(target))
+  if would_overwrite(input_file, output_file) {
     fail Failure { fault: :cannot_start, message: "the output would replace the input" }
+  }
+
+  // A named input that isn't there is reported when it's read.
+  if source is none and target is not none and might_overwrite(input_file, output_file) {
+    fail Failure {
+      fault: :cannot_start,
+      message: "can't tell whether the output would replace the input, so name the input file",
+    }
   }
 
   io.reader_or_stdin(source).read_all() catch e { fail unreadable_input(e) }
@@ -314,7 +324,7 @@ fn stat_output(target: Path?) -> io.Stat? fails Failure {
   io.stat(path) catch e { fail unwritable_output(e) }
 }
 
-// For when a run can go on without the answer, as on a system that won't say what a stream is.
+// Returns none if the system won't say, too. So none doesn't mean that there's no file to harm.
 fn stat_or_none(path: Path) -> io.Stat? {
   io.stat(path) catch _ { none }
 }
@@ -322,6 +332,11 @@ fn stat_or_none(path: Path) -> io.Stat? {
 // A terminal or a socket can be both the input and the output, with no harm to either.
 fn would_overwrite(input: io.Stat?, output: io.Stat?) -> Bool {
   input?.kind == :file and is_same_file(input, output)
+}
+
+// An input that the system won't describe could be any file.
+fn might_overwrite(input: io.Stat?, output: io.Stat?) -> Bool {
+  input is none and output?.kind == :file
 }
 
 fn is_standard_output(target: Path?) -> Bool fails Failure {

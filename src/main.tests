@@ -9,9 +9,10 @@ const header = "label,latitude,longitude\n"
 const stops = header + "Depot,52.520008,13.404954\n\"Bakery, rear\",52.5203,13.40471\n"
 const rounded = header + "Depot,52.52001,13.40495\n\"Bakery, rear\",52.52030,13.40471\n"
 
-// The machine starts with stops.csv, and with the route.psr that's packed from it.
+// The machine starts with stops.csv, and with the route.psr that's packed from it. It also has
+// /dev/stdin, as a healthy system does.
 fn with_tool(scene: fn()) {
-  scenarios.run(main, autostart: false, files: [("stops.csv", stops)], () => {
+  scenarios.run(main, autostart: false, files: [("stops.csv", stops), ("/dev/stdin", "")], () => {
     expect run_command("pack stops.csv -o route.psr") == CommandResult {}
     scene()
   })
@@ -91,6 +92,32 @@ test "an output that can't even be looked at gives exit code 3" with scenarios {
     scenarios.main_host().edit_disk(disk => disk.denied = ["private/route.psr"])
     expect run_command("pack stops.csv -o private/route.psr")
       == refusal(3, "couldn't write the output: \"private/route.psr\": access is denied")
+  })
+}
+
+test "no file is replaced if there's no telling what standard input is" with scenarios {
+  (command, input_name) = each(("pack", "stops.csv"), ("unpack", "route.psr"))
+  is_missing = each(true, false)
+  with_tool(() => {
+    scenarios.main_host().edit_disk(disk => {
+      if is_missing {
+        _ = disk.files.swap_remove("/dev/stdin")
+      } else {
+        disk.denied = ["/dev/stdin"]
+      }
+    })
+
+    input = bytes_of(input_name)
+    write_file("old", "yesterday's route")
+    expect run_command("{command} -o old", input: input)
+      == refusal(2, "can't tell whether the output would replace the input, so name the input file")
+    expect run_command("{command} missing -o old")
+      == refusal(2, "\"missing\": no such file or folder")
+    expect read_file("old") == "yesterday's route"
+
+    expect run_command("{command} -o new", input: input) == CommandResult {}
+    expect run_command("{command} {input_name} -o old") == CommandResult {}
+    expect bytes_of("old") == bytes_of("new")
   })
 }
 

@@ -32,6 +32,11 @@ cp stops.csv only-copy.csv
 expect_exit 2 "$PROGRAM" pack -o only-copy.csv < only-copy.csv
 cmp stops.csv only-copy.csv
 
+# Another file is replaced as usual, from a redirect or a pipe.
+"$PROGRAM" pack -p 3 -o only-copy.csv < stops.csv
+"$PROGRAM" unpack only-copy.csv | "$PROGRAM" pack -p 3 -o only-copy.csv
+cmp route.psr only-copy.csv
+
 head -c 20 route.psr > cut.psr
 expect_exit 1 "$PROGRAM" unpack cut.psr -o cut.csv
 expect_text err 'cut short'
