@@ -76,13 +76,6 @@ pub proof fn name_is_printable(header: [List<u8>], column: Column) {
   }
 
   claim every byte in header[place_in(header, column)].trim() { byte >= ' ' }
-
-  name = header[place_in(header, column)]
-  prove is_name_of(name, column)
-  prove every byte in key_of(name) { byte >= ' ' }
-  prove every i, byte in name.trim() { byte >= ' ' } by {
-    prove key_of(name)[i] == byte.lower_ascii()
-  }
 }
 
 // ## What a header means

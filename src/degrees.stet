@@ -91,15 +91,6 @@ pub proof fn coordinate_is_printable(text: [u8], axis: Axis) {
   require is_coordinate(text, axis)
 
   claim every byte in text { byte >= ' ' }
-
-  whole = whole_part(text)
-  prove every i, byte in without_sign(text) { byte >= ' ' } by {
-    if i < whole.size {
-      prove byte == whole[i]
-    } else if i > whole.size {
-      prove byte == fraction_part(text)[i - whole.size - 1]
-    }
-  }
 }
 
 // Rounding doesn't move a text that's already on a step.
