@@ -1,5 +1,11 @@
 # Notes
 
+## Open questions
+- Is one gap in rule 11 acceptable? Under `label,lat,lng,notes,driver`, the line
+  `Flat 4,5,53.8,-1.5,"Ring,Al"` may be the label `Flat 4,5` without its quotes, and two stray quotes
+  that hide the extra cell. But it's also a valid row, so it's packed, at latitude 5. Only refusing
+  every note that has a comma would stop that, and the ticket's cases accept such notes.
+
 ## Rules that must always hold
 1. Every stop comes back within half a precision step of where I said it was, however far down the
    route it is.

@@ -210,8 +210,8 @@ The commands:
   inputs are never turned down once they've all been read.
 - Exit code 2 is given only for a wrong command line, an input that can't be read, or an output that
   was found to be an input or a terminal, or to be an existing file while the input was unknown.
-- If the system won't say what standard input is, a run doesn't read it when `-o` was found to name an
-  existing file.
+- Standard input is accepted, when `-o` was found to name an existing file, only if it was found to be
+  something else. Looking the two up is only tested.
 - No input can make the code that reads or writes any of the layouts panic, or the code that makes
   or applies an update.
 
@@ -225,9 +225,10 @@ The commands:
 ## What's only tested
 - That a valid command line is accepted, what its options are called, their defaults, and which names
   `--label` refuses.
-- That an export with stops always breaks one of those rules once it has lost all its line breaks.
+- That an export with stops is refused once it has lost all its line breaks.
 - That a plain list packs to the bytes that it did before columns were found by name.
-- Telling whether the output is an input's own file or a terminal, even by a link or a redirect.
+- Telling whether the output is an input's own file or a terminal, even by a link or a redirect. A
+  system that can't read links is imitated with strace, and that script is skipped without it.
 - That an output file is replaced whole or not at all, even after a kill, a power cut or a failing
   disk. A run that fails leaves the old file, unless the disk fails just after it was replaced. The
   message then says that the file has the new output.
