@@ -89,7 +89,9 @@ four billion of getting past a checksum. A difference of one byte is always noti
   real note that's properly quoted. Nothing tells that from two stray quotes that have swallowed the
   stops between them. Put such a note on one line, or export without its column.
 - Two mistakes in one line can cancel out. If stray quotes join two of its cells, and an unquoted comma
-  splits another, it has the right number of cells, and is read as it stands.
+  splits another, it has the right number of cells, and is read as it stands. Under the header
+  `label,lat,lng,notes,driver`, the line `Flat 4,5,53.8,-1.5,"Ring,Al"` is packed at latitude 5, even
+  if its label was meant to be `Flat 4,5`.
 - A header with no row after it is refused if a column that isn't packed has a name that would be a
   valid longitude, such as `53.8` or `12`, since that's how an export reads once it has lost its line
   breaks. So such an export can't be packed on a day with no orders. A name such as `2027` is fine,
