@@ -43,6 +43,35 @@ test "unpacking and packing again gives the same bytes" with scenarios {
   })
 }
 
+test "a route at the map's edges goes from the coarsest precision to the finest" with scenarios {
+  edges = "\u{feff}Label, Latitude ,LONGITUDE\r\n\r\n Pole ,90,-180\r\nTie, +0.5 ,-2.5\r\n"
+    + ",-0.4,179.99999999999999995"
+  finest = header
+    + " Pole ,90.0000000000000000,-180.0000000000000000\n"
+    + "Tie,0.5000000000000000,-2.5000000000000000\n"
+    + ",-0.4000000000000000,180.0000000000000000\n"
+
+  with_tool(() => {
+    write_file("edges.csv", edges)
+    expect run_command("pack edges.csv -p 0 -o coarse.psr") == CommandResult {}
+    expect run_command("unpack coarse.psr")
+      == CommandResult { stdout: header + " Pole ,90,-180\nTie,1,-3\n,0,180\n" }
+    expect run_command("pack edges.csv --precision 16 --out fine.psr") == CommandResult {}
+    expect run_command("diff coarse.psr fine.psr -o finer.psu") == CommandResult {}
+    expect run_command("apply coarse.psr finer.psu -o got.psr") == CommandResult {}
+    expect run_command("unpack got.psr") == CommandResult { stdout: finest }
+    expect run_command("unpack finer.psu")
+      == refusal(1, "\"finer.psu\": the file was refused: it's an update, not a packed route")
+  })
+}
+
+test "a stop that's off the map is refused, even if rounding would bring it back" with scenarios {
+  with_tool(() => {
+    expect run_command("pack -p 0", input: header + "Depot,53.8,-1.5\n\nPole,90.000001,0\n")
+      == refusal(1, "line 4: the latitude isn't from -90 to 90")
+  })
+}
+
 test "a refused file gives no stops, and leaves the output as it was" with scenarios {
   with_tool(() => {
     file = bytes_of("route.psr")
