@@ -18,17 +18,26 @@ fn with_tool(scene: fn()) {
   })
 }
 
-fn bytes_of(name: Str) -> List<u8> { read_file_bytes(name) else panic("the test made this file") }
+fn contents_of(name: Str) -> List<u8> {
+  read_file_bytes(name) else panic("the test made this file")
+}
 
-fn refusal(exit_code: Int, message: Str) -> CommandResult {
+fn ended_with(exit_code: Int, message: Str) -> CommandResult {
   CommandResult { exit_code, stderr: "routepack: {message}\n" }
+}
+
+// A file that came on standard input has no name.
+fn file_was_refused(name: Str?, reason: Str) -> CommandResult {
+  prefix = if name is some(named) { "\"{named}\": " } else { "" }
+  ended_with(1, "{prefix}the file was refused: {reason}")
 }
 
 test "a route comes back at five places, or at those that were asked for" with scenarios {
   with_tool(() => {
     expect run_command("unpack route.psr") == CommandResult { stdout: rounded }
     expect run_command("pack -p 1 -o coarse.psr", input: stops) == CommandResult {}
-    expect run_command("unpack - -o coarse.csv", input: bytes_of("coarse.psr")) == CommandResult {}
+    expect run_command("unpack - -o coarse.csv", input: contents_of("coarse.psr"))
+      == CommandResult {}
     expect read_file("coarse.csv") == header + "Depot,52.5,13.4\n\"Bakery, rear\",52.5,13.4\n"
   })
 }
@@ -39,7 +48,7 @@ test "unpacking and packing again gives the same bytes" with scenarios {
     expect run_command("pack stops.csv -p {places} -o first.psr") == CommandResult {}
     expect run_command("unpack first.psr -o back.csv") == CommandResult {}
     expect run_command("pack back.csv -p {places} -o second.psr") == CommandResult {}
-    expect bytes_of("second.psr") == bytes_of("first.psr")
+    expect contents_of("second.psr") == contents_of("first.psr")
   })
 }
 
@@ -61,26 +70,26 @@ test "a route at the map's edges goes from the coarsest precision to the finest"
     expect run_command("apply coarse.psr finer.psu -o got.psr") == CommandResult {}
     expect run_command("unpack got.psr") == CommandResult { stdout: finest }
     expect run_command("unpack finer.psu")
-      == refusal(1, "\"finer.psu\": the file was refused: it's an update, not a packed route")
+      == file_was_refused("finer.psu", "it's an update, not a packed route")
   })
 }
 
 test "a stop that's off the map is refused, even if rounding would bring it back" with scenarios {
   with_tool(() => {
     expect run_command("pack -p 0", input: header + "Depot,53.8,-1.5\n\nPole,90.000001,0\n")
-      == refusal(1, "line 4: the latitude isn't from -90 to 90")
+      == ended_with(1, "line 4: the latitude isn't from -90 to 90")
   })
 }
 
 test "a refused file gives no stops, and leaves the output as it was" with scenarios {
   with_tool(() => {
-    file = bytes_of("route.psr")
+    file = contents_of("route.psr")
     expect run_command("unpack", input: file[..file.size - 1])
-      == refusal(1, "the file was refused: it's cut short, or its header is damaged")
+      == file_was_refused(none, "it's cut short, or its header is damaged")
     expect run_command("unpack -o stops.csv", input: file.replace("Depot", "Depoy"))
-      == refusal(1, "the file was refused: it's damaged")
+      == file_was_refused(none, "it's damaged")
     expect run_command("unpack stops.csv")
-      == refusal(1, "\"stops.csv\": the file was refused: it isn't a packed route")
+      == file_was_refused("stops.csv", "it isn't a packed route")
     expect read_file("stops.csv") == stops
   })
 }
@@ -89,26 +98,26 @@ test "unpack says that an update is one, and names it" with scenarios {
   with_tool(() => {
     write_file("1.psu", envelope.seal(:update, "any body"))
     expect run_command("unpack 1.psu")
-      == refusal(1, "\"1.psu\": the file was refused: it's an update, not a packed route")
+      == file_was_refused("1.psu", "it's an update, not a packed route")
   })
 }
 
 test "a refused list leaves the output as it was" with scenarios {
   with_tool(() => {
-    before = bytes_of("route.psr")
+    before = contents_of("route.psr")
     expect run_command("pack -o route.psr", input: stops + "Pole,90.1,0\n")
-      == refusal(1, "line 4: the latitude isn't from -90 to 90")
-    expect bytes_of("route.psr") == before
+      == ended_with(1, "line 4: the latitude isn't from -90 to 90")
+    expect contents_of("route.psr") == before
   })
 }
 
 test "a command that can't be carried out says why" with scenarios {
   with_tool(() => {
-    expect run_command("unpack missing") == refusal(2, "\"missing\": no such file or folder")
+    expect run_command("unpack missing") == ended_with(2, "\"missing\": no such file or folder")
     expect run_command("pack stops.csv -o ./stops.csv")
-      == refusal(2, "the output would replace the input")
+      == ended_with(2, "the output would replace the input")
     expect run_command("pack stops.csv -o missing/route.psr")
-      == refusal(3, "couldn't write the output: \"missing/route.psr\": no such file or folder")
+      == ended_with(3, "couldn't write the output: \"missing/route.psr\": no such file or folder")
     expect run_command("pack stops.csv -p 17 -o route.psr").exit_code == 2
     expect run_command("").exit_code == 2
     expect run_command("pack --help").stdout.contains("--precision")
@@ -120,7 +129,7 @@ test "an output that can't even be looked at gives exit code 3" with scenarios {
     write_file("private/route.psr", "yesterday's route")
     scenarios.main_host().edit_disk(disk => disk.denied = ["private/route.psr"])
     expect run_command("pack stops.csv -o private/route.psr")
-      == refusal(3, "couldn't write the output: \"private/route.psr\": access is denied")
+      == ended_with(3, "couldn't write the output: \"private/route.psr\": access is denied")
   })
 }
 
@@ -136,24 +145,31 @@ test "no file is replaced if there's no telling what standard input is" with sce
       }
     })
 
-    input = bytes_of(input_name)
+    input = contents_of(input_name)
     write_file("old", "yesterday's route")
-    expect run_command("{command} -o old", input: input)
-      == refusal(2, "can't tell whether the output would replace the input, so name the input file")
+    expect run_command("{command} -o old", input: input) == ended_with(
+      2,
+      "can't tell whether the output would replace the input, so name the input file",
+    )
     expect run_command("{command} missing -o old")
-      == refusal(2, "\"missing\": no such file or folder")
+      == ended_with(2, "\"missing\": no such file or folder")
     expect read_file("old") == "yesterday's route"
 
     expect run_command("{command} -o new", input: input) == CommandResult {}
     expect run_command("{command} {input_name} -o old") == CommandResult {}
-    expect bytes_of("old") == bytes_of("new")
+    expect contents_of("old") == contents_of("new")
+
+    // These never read standard input, so it doesn't matter to them.
+    expect run_command("diff route.psr route.psr -o old") == CommandResult {}
+    expect run_command("apply route.psr old -o new") == CommandResult {}
+    expect contents_of("new") == contents_of("route.psr")
   })
 }
 
 test "packed bytes aren't sent to a terminal" with scenarios {
   with_tool(() => {
     expect run_command("pack stops.csv", has_terminal: true)
-      == refusal(2, "a packed route isn't text, so name a file with -o")
+      == ended_with(2, "a packed route isn't text, so name a file with -o")
   })
 }
 
@@ -176,7 +192,7 @@ test "a save that fails leaves the old file, or none if there was none" with sce
     write_file("old", "yesterday's route")
     scenarios.set_disk_fault(fault)
     expect run_command("{command} -o {out}")
-      == refusal(3, "couldn't write the output: \"{out}\": {reason}")
+      == ended_with(3, "couldn't write the output: \"{out}\": {reason}")
     expect read_file("old") == "yesterday's route" and read_file_bytes("new") is none
   })
 }
@@ -184,7 +200,7 @@ test "a save that fails leaves the old file, or none if there was none" with sce
 test "a disk that fails once the file is replaced is reported as just that" with scenarios {
   with_tool(() => {
     scenarios.set_disk_fault(:error_after(1))
-    expect run_command("unpack route.psr -o stops.csv") == refusal(
+    expect run_command("unpack route.psr -o stops.csv") == ended_with(
       3,
       "the file has the whole new output, but a power cut may undo that: "
         + "\"stops.csv\": the system reported an error",
@@ -197,7 +213,7 @@ test "a full disk isn't taken for a save, when the same route is packed again" w
   with_tool(() => {
     scenarios.set_disk_fault(:full)
     expect run_command("pack stops.csv -o route.psr")
-      == refusal(3, "couldn't write the output: \"route.psr\": the disk is full")
+      == ended_with(3, "couldn't write the output: \"route.psr\": the disk is full")
   })
 }
 
@@ -216,7 +232,7 @@ test "a failed save is reported by how far it got, whatever the file held" with 
   held = each(Held.all)
   with_tool(() => {
     write_file("rounded.csv", rounded)
-    new = bytes_of(output)
+    new = contents_of(output)
     before: List<u8>? = match held {
       :no_file => none
       :nothing => some([])
@@ -269,10 +285,10 @@ test "pack finds its columns by name, and leaves the others out" with scenarios 
 test "an export with a column twice, or with a short row, is refused" with scenarios {
   with_tool(() => {
     expect run_command("pack", input: "label,lat,lng,Latitude\nDepot,53.8,-1.5,53.8\n")
-      == refusal(1, "line 1: the header has more than one latitude column (latitude or lat)")
+      == ended_with(1, "line 1: the header has more than one latitude column (latitude or lat)")
     input = "label,lat,lng,notes\nDepot,53.8,-1.5,\n7 Park Lane,53.82645,-1.56134\n"
     expect run_command("pack", input: input)
-      == refusal(1, "line 3: expected 4 cells, as in the header, but found 3")
+      == ended_with(1, "line 3: expected 4 cells, as in the header, but found 3")
   })
 }
 
@@ -296,15 +312,15 @@ test "--label names the label's column, and the export packs as its plain list d
     expect run_command("pack export.csv --label address -o export.psr") == CommandResult {}
     expect run_command("unpack export.psr") == CommandResult { stdout }
     expect run_command("pack -o plain.psr", input: stdout) == CommandResult {}
-    expect bytes_of("export.psr") == bytes_of("plain.psr")
+    expect contents_of("export.psr") == contents_of("plain.psr")
   })
 }
 
 test "a list without the column that --label names is refused" with scenarios {
   with_tool(() => {
     expect run_command("pack --label customer", input: "label,lat,lng\nDepot,53.8,-1.5\n")
-      == refusal(1, "line 1: the header has no column called \"customer\"")
-    expect run_command("pack --label customer") == refusal(
+      == ended_with(1, "line 1: the header has no column called \"customer\"")
+    expect run_command("pack --label customer") == ended_with(
       1,
       "line 1: the list has to start with a header, such as customer,latitude,longitude",
     )
@@ -347,7 +363,7 @@ test "stray quotes that would lose or move a stop refuse the list" with scenario
 
   with_tool(() => {
     expect run_command("pack -o new.psr", input: input)
-      == refusal(1, "line {line}: a cell has a line break, so look for a stray quote")
+      == ended_with(1, "line {line}: a cell has a line break, so look for a stray quote")
     expect read_file_bytes("new.psr") is none
   })
 }
@@ -359,7 +375,7 @@ test "a block of zero bytes that would lose a stop refuses the list" with scenar
 
   with_tool(() => {
     expect run_command("pack --label address", input: input)
-      == refusal(1, "line 3: a cell has a zero byte, so the file may be damaged")
+      == ended_with(1, "line 3: a cell has a zero byte, so the file may be damaged")
   })
 }
 
@@ -374,7 +390,7 @@ test "a good row isn't blamed for a stray quote above it" with scenarios {
 
   with_tool(() => {
     expect run_command("pack --label address", input: input)
-      == refusal(1, "line 2: there's text after a cell's closing quote")
+      == ended_with(1, "line 2: there's text after a cell's closing quote")
   })
 }
 
@@ -383,7 +399,7 @@ test "an export that has lost its line breaks is refused" with scenarios {
     + "Ring twice ,Depot,-1.548567,53.801277,\n"
 
   with_tool(() => {
-    expect run_command("pack --label address", input: input) == refusal(
+    expect run_command("pack --label address", input: input) == ended_with(
       1,
       "line 1: the header has a number for a column's name, and no row follows it, "
         + "so line breaks may be missing",
@@ -432,33 +448,26 @@ const noon = """
 
   """
 
-// The machine starts with two packed routes. 1.psu leads from morning to noon, and 2.psu back.
+// This adds two packed routes to the machine. 1.psu leads from morning to noon, and 2.psu back.
 fn with_updates(scene: fn()) {
-  scenarios.run(
-    main,
-    autostart: false,
-    files: [("morning.csv", morning), ("noon.csv", noon)],
-    () => {
-      expect run_command("pack morning.csv -o morning.psr") == CommandResult {}
-      expect run_command("pack noon.csv -o noon.psr") == CommandResult {}
-      expect run_command("diff morning.psr noon.psr -o 1.psu") == CommandResult {}
-      expect run_command("diff noon.psr morning.psr -o 2.psu") == CommandResult {}
-      scene()
-    },
-  )
-}
-
-fn refusal_of(name: Str, reason: Str) -> CommandResult {
-  refusal(1, "\"{name}\": the file was refused: {reason}")
+  with_tool(() => {
+    write_file("morning.csv", morning)
+    write_file("noon.csv", noon)
+    expect run_command("pack morning.csv -o morning.psr") == CommandResult {}
+    expect run_command("pack noon.csv -o noon.psr") == CommandResult {}
+    expect run_command("diff morning.psr noon.psr -o 1.psu") == CommandResult {}
+    expect run_command("diff noon.psr morning.psr -o 2.psu") == CommandResult {}
+    scene()
+  })
 }
 
 test "diff writes the update from its first file to its second, and always the same one"
     with scenarios {
   with_updates(() => {
-    route = packed.decode(bytes_of("morning.psr"))
-    expect packed.encode(update.apply(route, bytes_of("1.psu"))) == bytes_of("noon.psr")
+    route = packed.decode(contents_of("morning.psr"))
+    expect packed.encode(update.apply(route, contents_of("1.psu"))) == contents_of("noon.psr")
     expect run_command("diff morning.psr noon.psr -o again.psu") == CommandResult {}
-    expect bytes_of("again.psu") == bytes_of("1.psu")
+    expect contents_of("again.psu") == contents_of("1.psu")
   })
 }
 
@@ -472,10 +481,10 @@ test "diff names the file that it refuses, and writes nothing" with scenarios {
 
   inputs = each("{name} noon.psr", "noon.psr {name}")
   with_updates(() => {
-    write_file("cut.psr", bytes_of("noon.psr")[..50])
-    write_file("damaged.psr", bytes_of("noon.psr").replace("Park", "Pork"))
-    expect run_command("diff {inputs}") == refusal_of(name, reason)
-    expect run_command("diff {inputs} -o out") == refusal_of(name, reason)
+    write_file("cut.psr", contents_of("noon.psr")[..50])
+    write_file("damaged.psr", contents_of("noon.psr").replace("Park", "Pork"))
+    expect run_command("diff {inputs}") == file_was_refused(name, reason)
+    expect run_command("diff {inputs} -o out") == file_was_refused(name, reason)
     expect read_file_bytes("out") is none
   })
 }
@@ -491,7 +500,7 @@ test "diff takes just two named files, and no precision" with scenarios {
     "noon.psr noon.psr -p 5",
   )
   with_updates(() => {
-    done = run_command("diff {arguments}", input: bytes_of("noon.psr"))
+    done = run_command("diff {arguments}", input: contents_of("noon.psr"))
     expect done.exit_code == 2 and done.stdout == ""
   })
 }
@@ -499,19 +508,19 @@ test "diff takes just two named files, and no precision" with scenarios {
 test "diff writes neither to a terminal nor over an input" with scenarios {
   input = each("morning.psr", "noon.psr")
   with_updates(() => {
-    before = bytes_of(input)
+    before = contents_of(input)
     expect run_command("diff morning.psr noon.psr", has_terminal: true)
-      == refusal(2, "an update isn't text, so name a file with -o")
+      == ended_with(2, "an update isn't text, so name a file with -o")
     expect run_command("diff morning.psr noon.psr -o {input}")
-      == refusal(2, "the output would replace the input")
-    expect bytes_of(input) == before
+      == ended_with(2, "the output would replace the input")
+    expect contents_of(input) == before
   })
 }
 
 test "a handheld catches up through several updates" with scenarios {
   with_updates(() => {
     expect run_command("apply morning.psr 1.psu 2.psu 1.psu -o got.psr") == CommandResult {}
-    expect bytes_of("got.psr") == bytes_of("noon.psr")
+    expect contents_of("got.psr") == contents_of("noon.psr")
     stdout = """
       label,latitude,longitude
       Depot,53.80128,-1.54857
@@ -528,7 +537,7 @@ test "a handheld catches up through several updates" with scenarios {
   })
 }
 
-table Refused     | inputs: Str                     | at_fault: Str | reason: Str {
+table BadApply    | inputs: Str                     | at_fault: Str | reason: Str {
   repeated        | "morning.psr 1.psu 1.psu"       | "1.psu"       | "it was already applied"
   missed          | "morning.psr 1.psu 3.psu"       | "3.psu"       | "it was made from another route"
   cut_update      | "morning.psr 1.psu cut.psu"     | "cut.psu"     | "it's cut short, or its header is damaged"
@@ -540,18 +549,18 @@ table Refused     | inputs: Str                     | at_fault: Str | reason: St
 }
 
 test "one refused file refuses the whole of apply, which names it" with scenarios {
-  refused = each(Refused.all)
+  bad = each(BadApply.all)
   with_updates(() => {
     expect run_command("pack noon.csv -p 6 -o fine.psr") == CommandResult {}
     expect run_command("diff morning.psr fine.psr -o 3.psu") == CommandResult {}
-    write_file("cut.psu", bytes_of("2.psu")[..30])
-    write_file("damaged.psu", bytes_of("1.psu").replace("rear", "roar"))
-    write_file("damaged.psr", bytes_of("morning.psr").replace("Park", "Pork"))
+    write_file("cut.psu", contents_of("2.psu")[..30])
+    write_file("damaged.psu", contents_of("1.psu").replace("rear", "roar"))
+    write_file("damaged.psr", contents_of("morning.psr").replace("Park", "Pork"))
     write_file("out", "yesterday's route")
 
-    expected = refusal_of(refused.at_fault, refused.reason)
-    expect run_command("apply {refused.inputs}") == expected
-    expect run_command("apply {refused.inputs} -o out") == expected
+    expected = file_was_refused(bad.at_fault, bad.reason)
+    expect run_command("apply {bad.inputs}") == expected
+    expect run_command("apply {bad.inputs} -o out") == expected
     expect read_file("out") == "yesterday's route"
   })
 }
@@ -567,7 +576,7 @@ test "apply takes a named route and at least one named update, and no precision"
     "morning.psr 2.psu missing",
   )
   with_updates(() => {
-    done = run_command("apply {arguments}", input: bytes_of("1.psu"))
+    done = run_command("apply {arguments}", input: contents_of("1.psu"))
     expect done.exit_code == 2 and done.stdout == ""
   })
 }
@@ -575,12 +584,12 @@ test "apply takes a named route and at least one named update, and no precision"
 test "apply writes neither to a terminal nor over an input" with scenarios {
   input = each("noon.psr", "2.psu", "1.psu")
   with_updates(() => {
-    before = bytes_of(input)
+    before = contents_of(input)
     expect run_command("apply noon.psr 2.psu 1.psu", has_terminal: true)
-      == refusal(2, "a packed route isn't text, so name a file with -o")
+      == ended_with(2, "a packed route isn't text, so name a file with -o")
     expect run_command("apply noon.psr 2.psu 1.psu -o {input}")
-      == refusal(2, "the output would replace the input")
-    expect bytes_of(input) == before
+      == ended_with(2, "the output would replace the input")
+    expect contents_of(input) == before
   })
 }
 
