@@ -32,6 +32,8 @@ fn file_was_refused(name: Str?, reason: Str) -> CommandResult {
   ended_with(1, "{prefix}the file was refused: {reason}")
 }
 
+// ## Packing and unpacking
+
 test "a route comes back at five places, or at those that were asked for" with scenarios {
   with_tool(() => {
     expect run_command("unpack route.psr") == CommandResult { stdout: rounded }
@@ -111,6 +113,8 @@ test "a refused list leaves the output as it was" with scenarios {
   })
 }
 
+// ## Files and streams
+
 test "a command that can't be carried out says why" with scenarios {
   with_tool(() => {
     expect run_command("unpack missing") == ended_with(2, "\"missing\": no such file or folder")
@@ -178,64 +182,33 @@ test "whatever fails, an output is the old one or the new one" with scenarios {
   with_tool(() => check_all_or_nothing(command))
 }
 
-// `check_all_or_nothing` allows a run that fails to leave either file, so these say which.
-test "a save that fails leaves the old file, or none if there was none" with scenarios {
-  (fault, reason) = each(
-    (scenarios.DiskFault.full, "the disk is full"),
-    (:error, "the system reported an error"),
-    (:error_after(0), "the system reported an error"),
-  )
-
-  command = each("pack stops.csv -p 2", "unpack route.psr")
-  out = each("old", "new")
-  with_tool(() => {
-    write_file("old", "yesterday's route")
-    scenarios.set_disk_fault(fault)
-    expect run_command("{command} -o {out}")
-      == ended_with(3, "couldn't write the output: \"{out}\": {reason}")
-    expect read_file("old") == "yesterday's route" and read_file_bytes("new") is none
-  })
-}
-
-test "a disk that fails once the file is replaced is reported as just that" with scenarios {
-  with_tool(() => {
-    scenarios.set_disk_fault(:error_after(1))
-    expect run_command("unpack route.psr -o stops.csv") == ended_with(
-      3,
-      "the file has the whole new output, but a power cut may undo that: "
-        + "\"stops.csv\": the system reported an error",
-    )
-    expect read_file("stops.csv") == rounded
-  })
-}
-
-test "a full disk isn't taken for a save, when the same route is packed again" with scenarios {
-  with_tool(() => {
-    scenarios.set_disk_fault(:full)
-    expect run_command("pack stops.csv -o route.psr")
-      == ended_with(3, "couldn't write the output: \"route.psr\": the disk is full")
-  })
-}
-
 // What a file holds before a save, compared with what's about to be written.
-type Held = no_file | nothing | a_part | the_same | more
+type Held = no_file | nothing | another_route | a_part | the_same | more
 
+// `check_all_or_nothing` allows a run that fails to leave either file, so this says which.
 test "a failed save is reported by how far it got, whatever the file held" with scenarios {
-  (fault, is_replaced) = each<(scenarios.DiskFault, Bool)>(
-    (:full, false),
-    (:error, false),
-    (:error_after(0), false),
-    (:error_after(1), true),
+  (fault, reason, is_replaced) = each<(scenarios.DiskFault, Str, Bool)>(
+    (:full, "the disk is full", false),
+    (:error, "the system reported an error", false),
+    (:error_after(0), "the system reported an error", false),
+    (:error_after(1), "the system reported an error", true),
   )
 
   (command, output) = each(("pack stops.csv", "route.psr"), ("unpack route.psr", "rounded.csv"))
   held = each(Held.all)
+  outcome = if is_replaced {
+    "the file has the whole new output, but a power cut may undo that"
+  } else {
+    "couldn't write the output"
+  }
+
   with_tool(() => {
     write_file("rounded.csv", rounded)
     new = contents_of(output)
     before: List<u8>? = match held {
       :no_file => none
       :nothing => some([])
+      :another_route => copy "yesterday's route".bytes
       :a_part => copy new[..new.size - 1]
       :the_same => copy new
       :more => concat([new, "\n"])
@@ -243,9 +216,7 @@ test "a failed save is reported by how far it got, whatever the file held" with 
 
     if before is some(bytes) { write_file("out", bytes) }
     scenarios.set_disk_fault(fault)
-    done = run_command("{command} -o out")
-    expect done.exit_code == 3
-    expect done.stderr.contains("the file has the whole new output") == is_replaced
+    expect run_command("{command} -o out") == ended_with(3, "{outcome}: \"out\": {reason}")
     expect read_file_bytes("out") == if is_replaced { some(new) } else { before }
   })
 }
