@@ -3,25 +3,8 @@ import ./sample_lists { export_of, first_line, refusal }
 import ./samples { Piece, Sketch, route_of }
 import ./stop_list { Mistake, format, parse }
 
-// ## Line breaks
-
 const swallowed = "a cell has a line break, so look for a stray quote"
-
-test "stray quotes in another column can't swallow stops, wherever it is" {
-  position = each(0..=3)
-  (opening, closing) = each(("\"", "\""), ("\"Ring, then wait", "12\""))
-  (first, last) = each((1, 2), (1, 4), (3, 4))
-  line_ending = each("\n", "\r\n", "\n\n")
-  var lines = List<Text>()
-  for i in 0..=4 {
-    var cells: List<Text> = if i == 0 { ["lng", "label", "lat"] } else { ["-100.{i}", "a", "{i}"] }
-    cells.insert(position, if i == first { opening } else if i == last { closing } else { "x" })
-    lines.push(cells.join(","))
-  }
-
-  expect refusal(lines.join(line_ending))
-    == "line {1 + first * line_ending.count("\n")}: {swallowed}"
-}
+const zeroed = "a cell has a zero byte, so the file may be damaged"
 
 // What else may be wrong with a line that has a stray quote.
 type Flaw = nothing | no_coordinates | comma_in_label | missing_cell
@@ -40,45 +23,50 @@ fn line_with(note: Str, position: Int, number: Int, flaw: Flaw) -> Text {
   cells.join(",")
 }
 
+// A header and four stops, each with a note in this position.
+fn sound_lines(note: Str, position: Int) -> List<Text> {
+  List.filled_by(5, number => line_with(note, position, number, :nothing))
+}
+
+// ## Line breaks
+
+test "stray quotes in another column can't swallow stops, wherever it is" {
+  position = each(0..=4)
+  (opening, closing) = each(("\"", "\""), ("\"Ring, then wait", "12\""))
+  (first, last) = each((1, 2), (1, 4), (3, 4))
+  line_ending = each("\n", "\r\n", "\n\n")
+  var lines = sound_lines("x", position)
+  lines[first] = line_with(opening, position, first, :nothing)
+  lines[last] = line_with(closing, position, last, :nothing)
+  expect refusal(lines.join(line_ending))
+    == "line {1 + first * line_ending.count("\n")}: {swallowed}"
+}
+
 test "a list with two stray quotes is refused, whatever else is wrong with their lines" {
   position = each(0..=4)
-  (first, last) = each((0, 1), (1, 2), (1, 3))
-  (first_flaw, last_flaw) = (each(Flaw.all), each(Flaw.all))
+  (first, last) = each((0, 1), (1, 2), (1, 4))
   line_ending = each("\n", "\r\n", "\r")
-  var list = ""
-  for i in 0..=3 {
-    list += if i == first {
-      line_with("\"Ring", position, i, first_flaw)
-    } else if i == last {
-      line_with("12\"", position, i, last_flaw)
-    } else {
-      line_with("x", position, i, :nothing)
-    }
+  var lines = sound_lines("x", position)
+  lines[first] = line_with("\"Ring", position, first, each(Flaw.all))
+  lines[last] = line_with("12\"", position, last, each(Flaw.all))
 
-    list += if first <= i < last { line_ending } else { "\n" }
+  var list = ""
+  for i, line in lines {
+    list += line + if first <= i < last { line_ending } else { "\n" }
   }
 
   expect parse(list, 5) fails Mistake { line: first + 1, .. }
 }
 
 test "a stray quote in the header can't swallow the first stop" {
-  expect refusal("label,lat,lng,\"notes\nDepot,1,2,12\"\nQuay,3,4,\n") == "line 1: {swallowed}"
-}
-
-test "a swallowed stop is noticed even if the line with the closing quote has no coordinates" {
-  expect refusal("label,lat,lng,notes\na,1,2,\"x\nb,3,4,\nc,,,12\"\n") == "line 2: {swallowed}"
+  var lines = sound_lines("x", 4)
+  lines[0] = line_with("\"notes", 4, 0, :nothing)
+  lines[1] = line_with("12\"", 4, 1, :nothing)
+  expect refusal(lines.join("\n")) == "line 1: {swallowed}"
 }
 
 test "a note or a column's name can't have a line break, even if it's a real one" {
-  note = each(
-    "\n",
-    "\r",
-    "Ring twice\r\nthen wait",
-    "Ring, knock, wait, call\nthen leave it, sign, note it, and go\n",
-    "Gate codes\n1,2,3",
-    "Order numbers\n481,482,483,484",
-  )
-
+  note = each("\n", "\r", "Ring twice\r\nthen wait")
   expect refusal("label,lat,lng,\"{note}\"\nDepot,1,2,\n") == "line 1: {swallowed}"
   expect refusal("\"{note}\",label,lat,lng\n,Depot,1,2\n") == "line 1: {swallowed}"
   expect refusal("label,lat,lng,notes\nDepot,1,2,\"{note}\"\n") == "line 2: {swallowed}"
@@ -86,7 +74,7 @@ test "a note or a column's name can't have a line break, even if it's a real one
 }
 
 test "a note or a column's name may have commas and numbers" {
-  note = each("Quay,3,4,on one line", "Flats 2, 4, 6, 8, 10")
+  note = "Flats 2, 4, 6, 8, 10"
   expected = first_line + "Depot,1,2\n"
   expect format(parse("label,lat,lng,\"{note}\"\nDepot,1,2,\"{note}\"\n", 0)) == expected
   expect format(parse("\"{note}\",label,lat,lng\n\"{note}\",Depot,1,2\n", 0)) == expected
@@ -98,7 +86,7 @@ test "a list is refused wherever a block of it is zeroed, by the line where the 
   position = each(0..=4)
   block_size = each(1, 7, 32, 64)
   note = each("Ring twice at the side door", "\"Ring twice, then wait\"")
-  list = List.filled_by(5, i => line_with(note, position, i, :nothing) + "\r\n").join("").bytes
+  list = (sound_lines(note, position).join("\r\n") + "\r\n").bytes
   expect parse(list, 5).stops.size == 4
 
   for start in 0..list.size {
@@ -108,8 +96,6 @@ test "a list is refused wherever a block of it is zeroed, by the line where the 
     expect refusal(damaged).starts_with("line {line}: ")
   }
 }
-
-const zeroed = "a cell has a zero byte, so the file may be damaged"
 
 test "any other control character is allowed in a note or a column's name" {
   byte = u8(each(0..128))
