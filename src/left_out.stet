@@ -18,11 +18,11 @@ pub table Problem | message: Str {
 }
 
 // Fails at the leftmost mistake.
-pub fn check(cells: [Text], layout: Columns) fails Problem {
-  claim succeeds == are_sound(bytes_of(cells), layout.places())
+pub fn check(cells: [Text], columns: Columns) fails Problem {
+  claim succeeds == are_sound(bytes_of(cells), columns.places())
 
   for position, cell in cells {
-    if layout.is_packed(position) { continue }
+    if columns.is_packed(position) { continue }
     at = cell.find_in(forbidden) else continue
     fail if cell[at] == 0 { :zero_byte } else { :line_break }
   }
@@ -30,19 +30,16 @@ pub fn check(cells: [Text], layout: Columns) fails Problem {
 
 // A list that has lost its line breaks is all header, with its stops' coordinates among the names.
 // Every latitude is a valid longitude too.
-pub fn has_coordinate(cells: [Text], layout: Columns) -> Bool {
-  claim result == is_any_a_coordinate(bytes_of(cells), layout.places())
+pub fn has_coordinate_for_name(header: [Text], columns: Columns) -> Bool {
+  claim result == any_coordinate_for_name(bytes_of(header), columns.places())
 
-  for position, cell in cells {
-    if not layout.is_packed(position) and is_longitude(cell) { return true }
+  for position, name in header {
+    if columns.is_packed(position) { continue }
+    _ = degrees.parse(name.trim(), :longitude, 0) catch _ { continue }
+    return true
   }
 
   false
-}
-
-fn is_longitude(cell: [u8]) -> Bool {
-  _ = degrees.parse(cell.trim(), :longitude, 0) catch _ { return false }
-  true
 }
 
 // ## What those cells may hold
@@ -55,9 +52,9 @@ pub spec fn are_sound(row: [List<u8>], places: Places) -> Bool {
   }
 }
 
-pub spec fn is_any_a_coordinate(row: [List<u8>], places: Places) -> Bool {
-  any position in 0..row.size {
-    is_left_out(position, places) and degrees.is_coordinate(row[position].trim(), :longitude)
+pub spec fn any_coordinate_for_name(header: [List<u8>], places: Places) -> Bool {
+  any position in 0..header.size {
+    is_left_out(position, places) and degrees.is_coordinate(header[position].trim(), :longitude)
   }
 }
 

@@ -146,10 +146,10 @@ test "a list of stops is refused without its line breaks, whatever took their pl
 test "a header alone is refused by its own line if a name would be a longitude" {
   name = each("53.8", "0", "-180", "+180.0", " 12\t")
   for header_row in ["{name},label,lat,lng", "label,lat,lng,notes,\"{name}\""] {
-    expect parse(header_row, 5) fails Mistake { line: 1, problem: :lost_line_breaks }
+    expect parse(header_row, 5) fails Mistake { line: 1, problem: :coordinate_for_name }
     expect parse("\n\r\n{header_row}\n\n\r\n", 5) fails Mistake {
       line: 3,
-      problem: :lost_line_breaks,
+      problem: :coordinate_for_name,
     }
   }
 

@@ -22,7 +22,7 @@ pub type Problem =
   | bad_label
   | bad_coordinate(Axis, degrees.Problem)
   | bad_left_out(left_out.Problem)
-  | lost_line_breaks
+  | coordinate_for_name
 
 // Reads a whole list, or fails at its first mistake. Each stop is rounded from its own text, so its
 // error doesn't depend on any other stop's.
@@ -44,22 +44,25 @@ pub fn parse(input: [u8], precision: Precision, label_name: LabelName = default_
   }
 
   header_line = rows.line
-  layout = parse_header(rows.row, label_name) catch problem {
+  columns = parse_header(rows.row, label_name) catch problem {
     fail Mistake { line: header_line, problem }
   }
 
-  has_coordinate_in_header = left_out.has_coordinate(rows.row, layout)
-  prove layout.places() == places_of(input, label_name)
+  // This is only a mistake if no row follows, which isn't known until the end. It's worked out now
+  // because reading the next row overwrites the header's cells.
+  has_coordinate_for_name = left_out.has_coordinate_for_name(rows.row, columns)
+
+  prove columns.places() == places_of(input, label_name)
   var stops = List<Stop>()
   while next_row(edit rows) {
     invariant rows.separator_byte() == ',' and not rows.is_exact()
     invariant not rows.has_failed() and rows.names.size == 0 and rows.max_cells == max_cells()
     invariant is_csv(input) == csv.is_table(rows.remaining(), ',', max_cells())
-    invariant every row in later_rows(input)[..stops.size] { is_good_row(row, layout.places()) }
+    invariant every row in later_rows(input)[..stops.size] { is_good_row(row, columns.places()) }
     invariant later_rows(input)[stops.size..] == csv.table_of(rows.remaining(), ',')
     invariant are_stops_of(stops, stop_rows(input, label_name)[..stops.size], precision)
 
-    stop = parse_stop(rows.row, layout, precision) catch problem {
+    stop = parse_stop(rows.row, columns, precision) catch problem {
       fail Mistake { line: rows.line, problem }
     }
 
@@ -68,8 +71,8 @@ pub fn parse(input: [u8], precision: Precision, label_name: LabelName = default_
     stops.push(stop)
   }
 
-  if stops.is_empty() and has_coordinate_in_header {
-    fail Mistake { line: header_line, problem: :lost_line_breaks }
+  if stops.is_empty() and has_coordinate_for_name {
+    fail Mistake { line: header_line, problem: :coordinate_for_name }
   }
 
   Route { precision, stops }
@@ -141,26 +144,26 @@ fn parse_header(cells: [Text], label_name: LabelName) -> Columns fails Problem {
     result.places() == columns.places_in(bytes_of(cells), label_name)
   }
 
-  layout = columns.find(cells, label_name) catch problem { fail :bad_header(problem) }
-  left_out.check(cells, layout) catch problem { fail :bad_left_out(problem) }
-  layout
+  found = columns.find(cells, label_name) catch problem { fail :bad_header(problem) }
+  left_out.check(cells, found) catch problem { fail :bad_left_out(problem) }
+  found
 }
 
-fn parse_stop(cells: [Text], layout: Columns, precision: Precision) -> Stop fails Problem {
-  claim succeeds == is_good_row(bytes_of(cells), layout.places())
+fn parse_stop(cells: [Text], columns: Columns, precision: Precision) -> Stop fails Problem {
+  claim succeeds == is_good_row(bytes_of(cells), columns.places())
   claim if succeeds {
     result.is_on_map(precision)
-      and is_stop_of(result, three_cells(bytes_of(cells), layout.places()), precision)
+      and is_stop_of(result, three_cells(bytes_of(cells), columns.places()), precision)
   }
 
-  if cells.size != layout.count { fail :wrong_cell_count(layout.count, cells.size) }
+  if cells.size != columns.count { fail :wrong_cell_count(columns.count, cells.size) }
   stop = Stop {
-    label: Label.of(cells[layout.label]) else fail :bad_label,
-    latitude: parse_coordinate(cells[layout.latitude], :latitude, precision),
-    longitude: parse_coordinate(cells[layout.longitude], :longitude, precision),
+    label: Label.of(cells[columns.label]) else fail :bad_label,
+    latitude: parse_coordinate(cells[columns.latitude], :latitude, precision),
+    longitude: parse_coordinate(cells[columns.longitude], :longitude, precision),
   }
 
-  left_out.check(cells, layout) catch problem { fail :bad_left_out(problem) }
+  left_out.check(cells, columns) catch problem { fail :bad_left_out(problem) }
   stop
 }
 
@@ -188,7 +191,7 @@ pub spec fn is_list(list: [u8], label_name: Str) -> Bool {
     and is_header(rows_of(list)[0], label_name)
     and every row in later_rows(list) { is_good_row(row, places_of(list, label_name)) }
     and if later_rows(list).size == 0 {
-      not left_out.is_any_a_coordinate(rows_of(list)[0], places_of(list, label_name))
+      not left_out.any_coordinate_for_name(rows_of(list)[0], places_of(list, label_name))
     }
 }
 
@@ -298,7 +301,7 @@ fn Problem.message(self) -> Text {
     :bad_coordinate(axis, :out_of_range) =>
       "the {axis.name} isn't from -{axis.max_degrees} to {axis.max_degrees}"
     :bad_left_out(problem) => problem.message
-    :lost_line_breaks => "the header has a number for a column's name, and no row follows it, "
+    :coordinate_for_name => "the header has a number for a column's name, and no row follows it, "
       + "so line breaks may be missing"
   }
 }
