@@ -34,7 +34,7 @@ pub fn parse(input: [u8], precision: Precision, label_name: LabelName = default_
   // Each row becomes one stop, in order, with its own label and from its own coordinates.
   claim if succeeds {
     result.precision == precision
-      and are_stops_of(result.stops, stop_rows(input, label_name), precision)
+      and are_rounded_from(result.stops, stop_rows(input, label_name), precision)
   }
 
   text = input.utf8() else fail Mistake { line: first_invalid_line(input), problem: :not_utf8 }
@@ -58,16 +58,16 @@ pub fn parse(input: [u8], precision: Precision, label_name: LabelName = default_
     invariant rows.separator_byte() == ',' and not rows.is_exact()
     invariant not rows.has_failed() and rows.names.size == 0 and rows.max_cells == max_cells()
     invariant is_csv(input) == csv.is_table(rows.remaining(), ',', max_cells())
-    invariant every row in later_rows(input)[..stops.size] { is_good_row(row, columns.places()) }
+    invariant every row in later_rows(input)[..stops.size] { is_list_row(row, columns.places()) }
     invariant later_rows(input)[stops.size..] == csv.table_of(rows.remaining(), ',')
-    invariant are_stops_of(stops, stop_rows(input, label_name)[..stops.size], precision)
+    invariant are_rounded_from(stops, stop_rows(input, label_name)[..stops.size], precision)
 
     stop = parse_stop(rows.row, columns, precision) catch problem {
       fail Mistake { line: rows.line, problem }
     }
 
     prove bytes_of(rows.row) == later_rows(input)[stops.size]
-    prove is_stop_of(stop, stop_rows(input, label_name)[stops.size], precision)
+    prove is_rounded_from(stop, stop_rows(input, label_name)[stops.size], precision)
     stops.push(stop)
   }
 
@@ -82,7 +82,7 @@ pub fn format(route: Route) -> Text {
   claim never panics
 
   // It's a plain list that has a row for each stop, in order, with no rounding.
-  claim is_plain_list(result) and are_rows_of(later_rows(result), route)
+  claim is_plain_list(result) and are_exact_text_of(later_rows(result), route)
 
   var text = ""
   spec var rows: List<List<Text>> = []
@@ -90,7 +90,8 @@ pub fn format(route: Route) -> Text {
   for i, stop in route.stops {
     invariant text == line_of(header) + lines_of(rows) and rows.size == i
     invariant every k, row in rows {
-      is_stop_row(bytes_of(row)) and is_row_of(bytes_of(row), route.stops[k], route.precision)
+      is_plain_row(bytes_of(row))
+        and is_exact_text_of(bytes_of(row), route.stops[k], route.precision)
     }
 
     latitude = degrees.format(stop.latitude, route.precision)
@@ -150,10 +151,10 @@ fn parse_header(cells: [Text], label_name: LabelName) -> Columns fails Problem {
 }
 
 fn parse_stop(cells: [Text], columns: Columns, precision: Precision) -> Stop fails Problem {
-  claim succeeds == is_good_row(bytes_of(cells), columns.places())
+  claim succeeds == is_list_row(bytes_of(cells), columns.places())
   claim if succeeds {
     result.is_on_map(precision)
-      and is_stop_of(result, three_cells(bytes_of(cells), columns.places()), precision)
+      and is_rounded_from(result, three_cells(bytes_of(cells), columns.places()), precision)
   }
 
   if cells.size != columns.count { fail :wrong_cell_count(columns.count, cells.size) }
@@ -189,7 +190,7 @@ pub spec fn is_list(list: [u8], label_name: Str) -> Bool {
     and is_csv(list)
     and rows_of(list).size > 0
     and is_header(rows_of(list)[0], label_name)
-    and every row in later_rows(list) { is_good_row(row, places_of(list, label_name)) }
+    and every row in later_rows(list) { is_list_row(row, places_of(list, label_name)) }
     and if later_rows(list).size == 0 {
       not left_out.any_coordinate_for_name(rows_of(list)[0], places_of(list, label_name))
     }
@@ -230,9 +231,10 @@ spec fn three_cells(row: [List<u8>], places: Places) -> List<List<u8>> {
   ]
 }
 
-spec fn is_good_row(row: [List<u8>], places: Places) -> Bool {
+// A valid row of any list. It has all of the header's cells, and its three would make a plain row.
+spec fn is_list_row(row: [List<u8>], places: Places) -> Bool {
   row.size == places.count
-    and is_stop_row(three_cells(row, places))
+    and is_plain_row(three_cells(row, places))
     and left_out.are_sound(row, places)
 }
 
@@ -242,7 +244,7 @@ pub spec fn is_plain_list(list: [u8]) -> Bool {
     and is_csv(list)
     and rows_of(list).size > 0
     and is_plain_header(rows_of(list)[0])
-    and every row in later_rows(list) { is_stop_row(row) }
+    and every row in later_rows(list) { is_plain_row(row) }
 }
 
 spec fn is_plain_header(row: [List<u8>]) -> Bool {
@@ -252,35 +254,42 @@ spec fn is_plain_header(row: [List<u8>]) -> Bool {
     and row[2].trim().lower_ascii() == "longitude"
 }
 
-spec fn is_stop_row(row: [List<u8>]) -> Bool {
+// A valid row of a plain list, which is just a label, a latitude and a longitude.
+spec fn is_plain_row(row: [List<u8>]) -> Bool {
   row.size == 3
     and (every byte in row[0] { byte >= ' ' and byte != 0x7f })
     and degrees.is_coordinate(row[1].trim(), :latitude)
     and degrees.is_coordinate(row[2].trim(), :longitude)
 }
 
-pub spec fn is_stop_of(stop: Stop, row: [List<u8>], precision: Int) -> Bool {
+// ## How a stop matches a plain row
+
+// What `parse` gives: the row's label, and its coordinates rounded to the nearest step.
+pub spec fn is_rounded_from(stop: Stop, row: [List<u8>], precision: Int) -> Bool {
   row.size == 3
     and stop.label == row[0]
     and degrees.is_rounded(stop.latitude, row[1].trim(), precision)
     and degrees.is_rounded(stop.longitude, row[2].trim(), precision)
 }
 
-pub spec fn are_stops_of(stops: [Stop], rows: [List<List<u8>>], precision: Int) -> Bool {
-  stops.size == rows.size and every i, stop in stops { is_stop_of(stop, rows[i], precision) }
+pub spec fn are_rounded_from(stops: [Stop], rows: [List<List<u8>>], precision: Int) -> Bool {
+  stops.size == rows.size and every i, stop in stops { is_rounded_from(stop, rows[i], precision) }
 }
 
-spec fn is_row_of(row: [List<u8>], stop: Stop, precision: Int) -> Bool {
+// What `format` gives: the stop's label, and its coordinates with no rounding and no spaces.
+spec fn is_exact_text_of(row: [List<u8>], stop: Stop, precision: Int) -> Bool {
   row.size == 3
     and row[0] == stop.label
     and degrees.is_exactly(stop.latitude, row[1], precision)
     and degrees.is_exactly(stop.longitude, row[2], precision)
 }
 
-pub spec fn are_rows_of(rows: [List<List<u8>>], route: Route) -> Bool {
+pub spec fn are_exact_text_of(rows: [List<List<u8>>], route: Route) -> Bool {
   rows.size == route.stops.size
-    and every i, row in rows { is_row_of(row, route.stops[i], route.precision) }
+    and every i, row in rows { is_exact_text_of(row, route.stops[i], route.precision) }
 }
+
+// ## Messages
 
 pub Mistake is Shown {
   fn text(self) -> Text { "line {@line}: {@problem.message()}" }
