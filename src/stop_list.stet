@@ -134,6 +134,36 @@ pub proof fn plain_list_is_read_as_it_stands(list: [u8]) {
   claim is_list(list, default_label) and stop_rows(list, default_label) == later_rows(list)
 }
 
+// Stray quotes and zeroed bytes lose a stop by making one cell of two lines' text. No accepted list
+// has such a cell, in any column, unless `--label` names a column with a control character.
+pub proof fn no_line_is_swallowed(list: [u8], label_name: LabelName) {
+  require is_list(list, label_name), every byte in label_name.bytes.trim() { byte >= ' ' }
+
+  claim every row in rows_of(list) {
+    every cell in row { is_from_one_line(cell) }
+  }
+
+  prove every i, row in rows_of(list) {
+    every cell in row { is_from_one_line(cell) }
+  } by {
+    places = places_of(list, label_name)
+    if i == 0 {
+      columns.name_is_printable(row, :label(label_name))
+      columns.name_is_printable(row, :coordinate(:latitude))
+      columns.name_is_printable(row, :coordinate(:longitude))
+    } else {
+      prove row == later_rows(list)[i - 1]
+      degrees.coordinate_is_printable(row[places.latitude].trim(), :latitude)
+      degrees.coordinate_is_printable(row[places.longitude].trim(), :longitude)
+    }
+
+    prove is_from_one_line(row[places.label])
+    prove is_from_one_line(row[places.latitude])
+    prove is_from_one_line(row[places.longitude])
+    prove left_out.are_sound(row, places)
+  }
+}
+
 // A stray quote is often noticed many lines later, so this reports the line where the row starts.
 fn next_row(edit rows: csv.Reader) -> Bool fails Mistake {
   rows.next() catch e { fail Mistake { line: rows.line, problem: :bad_csv(e.kind) } }
@@ -206,11 +236,11 @@ spec fn is_header(row: [List<u8>], label_name: Str) -> Bool {
     and left_out.are_sound(row, columns.places_in(row, label_name))
 }
 
-pub spec fn rows_of(list: [u8]) -> List<List<List<u8>>> {
+spec fn rows_of(list: [u8]) -> List<List<List<u8>>> {
   csv.table_of(csv.without_bom(list, true), ',')
 }
 
-pub spec fn places_of(list: [u8], label_name: Str) -> Places {
+spec fn places_of(list: [u8], label_name: Str) -> Places {
   columns.places_in(rows_of(list).first() else [], label_name)
 }
 
@@ -260,6 +290,11 @@ spec fn is_plain_row(row: [List<u8>]) -> Bool {
     and (every byte in row[0] { byte >= ' ' and byte != 0x7f })
     and degrees.is_coordinate(row[1].trim(), :latitude)
     and degrees.is_coordinate(row[2].trim(), :longitude)
+}
+
+// A zero byte may be where a line break was.
+spec fn is_from_one_line(cell: [u8]) -> Bool {
+  every byte in cell.trim() { byte != '\n' and byte != '\r' and byte != 0 }
 }
 
 // ## How a stop matches a plain row

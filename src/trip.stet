@@ -1,9 +1,8 @@
 // The rules about a whole trip, from a list to a packed file and back. This module is only proofs.
 import ./columns { LabelName }
 import ./degrees { Precision }
-import ./left_out
 import ./packed
-import ./stop_list { later_rows, rows_of, stop_rows }
+import ./stop_list { later_rows, stop_rows }
 
 // Every row comes back in its place, with its label, and within half a step of what it said.
 pub proof fn every_stop_comes_back(list: [u8], precision: Precision, label_name: LabelName) {
@@ -20,36 +19,6 @@ pub proof fn every_stop_comes_back(list: [u8], precision: Precision, label_name:
     stop = stop_list.parse(list, precision, label_name).stops[i]
     degrees.exact_text_is_as_near(stop.latitude, back[i][1], row[1].trim(), precision)
     degrees.exact_text_is_as_near(stop.longitude, back[i][2], row[2].trim(), precision)
-  }
-}
-
-// Stray quotes and zeroed bytes lose a stop by making one cell of two lines' text. No accepted list
-// has such a cell, in any column, unless `--label` names a column with a control character.
-pub proof fn no_line_is_swallowed(list: [u8], label_name: LabelName) {
-  require stop_list.is_list(list, label_name), every byte in label_name.bytes.trim() { byte >= ' ' }
-
-  claim every row in rows_of(list) {
-    every cell in row { is_from_one_line(cell) }
-  }
-
-  prove every i, row in rows_of(list) {
-    every cell in row { is_from_one_line(cell) }
-  } by {
-    places = stop_list.places_of(list, label_name)
-    if i == 0 {
-      columns.name_is_printable(row, :label(label_name))
-      columns.name_is_printable(row, :coordinate(:latitude))
-      columns.name_is_printable(row, :coordinate(:longitude))
-    } else {
-      prove row == later_rows(list)[i - 1]
-      degrees.coordinate_is_printable(row[places.latitude].trim(), :latitude)
-      degrees.coordinate_is_printable(row[places.longitude].trim(), :longitude)
-    }
-
-    prove is_from_one_line(row[places.label])
-    prove is_from_one_line(row[places.latitude])
-    prove is_from_one_line(row[places.longitude])
-    prove left_out.are_sound(row, places)
   }
 }
 
@@ -91,9 +60,4 @@ spec fn is_same_stop(sent: [List<u8>], back: [List<u8>], precision: Int) -> Bool
     and back[0] == sent[0]
     and degrees.are_within_half_a_step(back[1], sent[1].trim(), precision)
     and degrees.are_within_half_a_step(back[2], sent[2].trim(), precision)
-}
-
-// A zero byte may be where a line break was.
-spec fn is_from_one_line(cell: [u8]) -> Bool {
-  every byte in cell.trim() { byte != '\n' and byte != '\r' and byte != 0 }
 }
