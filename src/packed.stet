@@ -14,8 +14,8 @@ import cursor { Cursor }
 import leb128
 import ./degrees { Precision, Steps }
 import ./envelope { Problem }
+import ./field
 import ./route { Label, Route, Stop }
-import ./varint
 
 part proofs/packed
 
@@ -194,8 +194,7 @@ fn read_label(edit input: Cursor) -> Label fails Problem {
     if (old input.rest).starts_with(label_bytes(label)) { succeeds and result == label }
   }
 
-  size = Size.of(read_number(edit input)) else fail :damaged
-  bytes = input.bytes(size) catch _ { fail :damaged }
+  bytes = field.read_length_prefixed(edit input)
   Label.of(bytes.utf8() else fail :damaged) else fail :damaged
 }
 
@@ -225,13 +224,8 @@ fn read_change(edit input: Cursor, previous: Steps) -> Steps fails Problem {
     if (old input.rest).starts_with(change_bytes(previous, next)) { succeeds and result == next }
   }
 
-  number = read_number(edit input)
+  number = field.read_number(edit input)
   proof from_zigzag_is_exact(number)
   change = leb128.from_zigzag(number)
   Steps.of(previous.checked_add(change) else fail :damaged) else fail :damaged
-}
-
-// The envelope has shown that the body is all there, so a number that runs off its end is damage.
-pub fn read_number(edit input: Cursor) -> u64 fails Problem {
-  varint.read(edit input) catch _ { fail :damaged }
 }

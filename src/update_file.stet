@@ -10,6 +10,7 @@ import cursor { Cursor }
 import leb128
 import ./changes { Changes, Run }
 import ./envelope { Problem }
+import ./field
 import ./packed
 import ./route { Route }
 
@@ -114,8 +115,7 @@ fn read_added(edit input: Cursor) -> Route fails Problem {
     if (old input.rest).starts_with(added_bytes(added)) { succeeds and result == added }
   }
 
-  size = read_size(edit input)
-  packed.decode_body(input.bytes(size) catch _ { fail :damaged })
+  packed.decode_body(field.read_length_prefixed(edit input))
 }
 
 // ## The runs
@@ -166,16 +166,7 @@ fn read_run(edit input: Cursor) -> Run fails Problem {
     if (old input.rest).starts_with(run_bytes(run)) { succeeds and result == run }
   }
 
-  start = read_size(edit input)
-  count = read_size(edit input)
+  start = field.read_size(edit input)
+  count = field.read_size(edit input)
   Run { start, count }
-}
-
-fn read_size(edit input: Cursor) -> Size fails Problem {
-  claim if succeeds { old input.rest == leb128.encoding(result) + input.rest }
-  claim every size: Size {
-    if (old input.rest).starts_with(leb128.encoding(size)) { succeeds and result == size }
-  }
-
-  Size.of(packed.read_number(edit input)) else fail :damaged
 }
