@@ -20,31 +20,16 @@ import ./route { Label, Route, Stop }
 part proofs/packed
 
 pub fn encode(route: Route) -> List<u8> {
-  claim result == envelope.sealed(:route, route_bytes(route))
+  claim result == envelope.sealed(:route, body_bytes(route))
 
   envelope.seal(:route, encode_body(route))
 }
 
-// The inside of a packed file. An update holds the stops that it adds in this layout too.
-pub fn encode_body(route: Route) -> List<u8> {
-  claim result == route_bytes(route)
-
-  var body: List<u8> = [u8(route.precision)]
-  for i, stop in route.stops {
-    // The body so far is that of the route so far.
-    invariant body == [u8(route.precision)] + stops_bytes(route.stops[..i])
-
-    put_stop(edit body, last_position(route.stops[..i]), stop)
-  }
-
-  body
-}
-
 // Returns the whole route, or fails.
 pub fn decode(file: [u8]) -> Route fails Problem {
-  claim if succeeds { file == envelope.sealed(:route, route_bytes(result)) }
+  claim if succeeds { file == envelope.sealed(:route, body_bytes(result)) }
   claim every route: Route {
-    if file == envelope.sealed(:route, route_bytes(route)) { succeeds and result == route }
+    if file == envelope.sealed(:route, body_bytes(route)) { succeeds and result == route }
   }
 
   decode_body(envelope.open(:route, file))
@@ -92,9 +77,10 @@ pub proof fn smaller_change_is_no_longer(previous: Steps, near: Steps, far: Step
   claim if (near - previous).abs() <= 63 { change_bytes(previous, near).size == 1 }
 }
 
-// ## The route
+// ## The body
+// This is the inside of a packed file. An update holds the stops that it adds in this layout too.
 
-pub spec fn route_bytes(route: Route) -> List<u8> {
+pub spec fn body_bytes(route: Route) -> List<u8> {
   [u8(route.precision)] + stops_bytes(route.stops)
 }
 
@@ -104,10 +90,24 @@ spec fn stops_bytes(stops: [Stop]) -> List<u8> {
   stops_bytes(earlier) + stop_bytes(last_position(earlier), stops[stops.size - 1])
 }
 
+pub fn encode_body(route: Route) -> List<u8> {
+  claim result == body_bytes(route)
+
+  var body: List<u8> = [u8(route.precision)]
+  for i, stop in route.stops {
+    // The body so far is that of the route so far.
+    invariant body == [u8(route.precision)] + stops_bytes(route.stops[..i])
+
+    put_stop(edit body, last_position(route.stops[..i]), stop)
+  }
+
+  body
+}
+
 pub fn decode_body(body: [u8]) -> Route fails Problem {
-  claim if succeeds { body == route_bytes(result) }
+  claim if succeeds { body == body_bytes(result) }
   claim every route: Route {
-    if body == route_bytes(route) { succeeds and result == route }
+    if body == body_bytes(route) { succeeds and result == route }
   }
 
   precision = Precision.of(body.first() else fail :damaged) else fail :damaged
@@ -115,11 +115,11 @@ pub fn decode_body(body: [u8]) -> Route fails Problem {
   while not input.is_at_end() {
     invariant body[1..] == stops_bytes(stops) + input.rest
     invariant every route: Route {
-      if body == route_bytes(route) { stops.is_prefix_of(route.stops) }
+      if body == body_bytes(route) { stops.is_prefix_of(route.stops) }
     }
 
     prove every route: Route {
-      if body == route_bytes(route) {
+      if body == body_bytes(route) {
         stops.size < route.stops.size
           and input.rest.starts_with(stop_bytes(last_position(stops), route.stops[stops.size]))
       }
@@ -133,7 +133,7 @@ pub fn decode_body(body: [u8]) -> Route fails Problem {
   }
 
   prove every route: Route {
-    if body == route_bytes(route) { stops == route.stops }
+    if body == body_bytes(route) { stops == route.stops }
   } by {
     next_stop_follows(route.stops, stops, input.rest)
   }

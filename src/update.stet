@@ -23,7 +23,7 @@ pub data Refused { position: Size, refusal: Refusal }
 
 pub fn diff(old_route: Route, new_route: Route) -> List<u8> {
   claim is_update(result, old_route, new_route)
-  claim result.size <= envelope.sealed(:route, packed.route_bytes(new_route)).size + 40
+  claim result.size <= envelope.sealed(:route, packed.body_bytes(new_route)).size + 40
   claim if old_route.stops.size <= 10_000 and is_permutation(new_route.stops, old_route.stops) {
     result.size <= 40 + 4 * new_route.stops.size
   }
@@ -158,11 +158,11 @@ pub proof fn other_route_is_refused(old_route: Route, new_route: Route, met: Rou
 
 // As with damage, a difference of one byte is certain to be noticed.
 pub proof fn each_byte_is_in_the_fingerprint(route: Route, other: Route, at: Int, byte: u8) {
-  spec body = packed.route_bytes(route)
+  spec body = packed.body_bytes(route)
 
   require 0 <= at < body.size,
     byte != body[at],
-    packed.route_bytes(other) == body.with_item_at(at, byte)
+    packed.body_bytes(other) == body.with_item_at(at, byte)
 
   claim fingerprint_of(other) != fingerprint_of(route)
 
@@ -172,7 +172,7 @@ pub proof fn each_byte_is_in_the_fingerprint(route: Route, other: Route, at: Int
 
 // ## What an update means
 
-pub spec fn fingerprint_of(route: Route) -> u64 { crc.crc64_of(0, packed.route_bytes(route)) }
+pub spec fn fingerprint_of(route: Route) -> u64 { crc.crc64_of(0, packed.body_bytes(route)) }
 
 // Whether the file is a whole update, which has both routes' fingerprints and leads from one to the
 // other.

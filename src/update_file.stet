@@ -25,7 +25,7 @@ pub fn encode(update: Update) -> List<u8> {
   spec added = update.changes.added
   spec runs = update.changes.runs
   claim if runs.size == 1 and runs[0].start <= 1 << 48 and runs[0].count <= 1 << 48 {
-    result.size <= envelope.sealed(:route, packed.route_bytes(added)).size + 40
+    result.size <= envelope.sealed(:route, packed.body_bytes(added)).size + 40
   }
 
   claim if added.stops.size == 0 and changes.are_within(10_000, runs) {
@@ -106,7 +106,7 @@ fn read_fingerprint(edit input: Cursor) -> u64 fails Problem {
 // ## The added stops
 
 spec fn added_bytes(added: Route) -> List<u8> {
-  leb128.encoding(packed.route_bytes(added).size) + packed.route_bytes(added)
+  leb128.encoding(packed.body_bytes(added).size) + packed.body_bytes(added)
 }
 
 fn read_added(edit input: Cursor) -> Route fails Problem {
