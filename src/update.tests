@@ -115,7 +115,7 @@ type Change =
   | drop(at: u16, count: u8)
   | move(at: u16, count: u8, to: u16)
 
-// Returns the bytes that the ticket allows for this change. `unused` is no stop's number.
+// Returns the bytes that README.md allows for this change. `unused` is no stop's number.
 fn make_change(edit stops: List<Stop>, change: Change, unused: Int) -> Int {
   match change {
     :add(at) => {

@@ -16,6 +16,11 @@ import ./route { Route }
 
 part proofs/update_file
 
+// No list in Stet has more items than this. So it's no limit on a route, and a run that starts just
+// after one route's stops and takes all of another's is within it. Such a number fits in a varint
+// of 7 bytes, which the 40 bytes in `encode`'s claim allow for.
+const max_list_size = 1 << 48
+
 pub data Update { old_fingerprint: u64, new_fingerprint: u64, changes: Changes }
 
 pub fn encode(update: Update) -> List<u8> {
@@ -24,7 +29,7 @@ pub fn encode(update: Update) -> List<u8> {
   // What's added costs what it would in a packed file, and the rest is small.
   spec added = update.changes.added
   spec runs = update.changes.runs
-  claim if runs.size == 1 and runs[0].start <= 1 << 48 and runs[0].count <= 1 << 48 {
+  claim if runs.size == 1 and runs[0].start <= max_list_size and runs[0].count <= max_list_size {
     result.size <= envelope.sealed(:route, packed.body_bytes(added)).size + 40
   }
 

@@ -24,7 +24,7 @@ proof fn short_runs_take_four_bytes(runs: [Run]) {
 }
 
 proof fn one_run_is_small(runs: [Run]) {
-  claim if runs.size == 1 and runs[0].start <= 1 << 48 and runs[0].count <= 1 << 48 {
+  claim if runs.size == 1 and runs[0].start <= max_list_size and runs[0].count <= max_list_size {
     runs_bytes(runs).size <= 14
   }
 }
