@@ -2,25 +2,17 @@
 """Packs exports of full size, and checks that each gives the bytes of its plain list."""
 import csv
 import io
-import os
 import random
-import subprocess
 
-
-def run_pack(text, *options):
-    return subprocess.run(
-        [os.environ["PROGRAM"], "pack", *options], input=text.encode(), capture_output=True, timeout=60
-    )
+from program import output_of, run
 
 
 def pack(text, *options):
-    done = run_pack(text, *options)
-    assert done.returncode == 0, done.stderr
-    return done.stdout
+    return output_of("pack", *options, input=text.encode())
 
 
 def refusal(text):
-    done = run_pack(text)
+    done = run("pack", input=text.encode())
     assert (done.returncode, done.stdout) == (1, b""), done.returncode
     return done.stderr.decode()
 
@@ -64,7 +56,7 @@ assert refusal(f'label,lat,lng,notes\nDepot,53.8,-1.5,"Ring\n{swallowed}Farm,53.
 # A long export that has lost its line breaks is one header of 750,000 names.
 assert "line breaks may be missing" in refusal(f"label,lat,lng,notes\n{swallowed}".replace("\n", " "))
 
-# These bytes came from the program as it was before it found columns by name.
+# These bytes are fixed, so that a change in how a list is packed is noticed.
 assert pack("label,latitude,longitude\n").hex() == "505352010105987fd517"
 assert pack(
     '\ufeff\r\n" Label\n", LATITUDE ,Longitude\r\n\r\n'

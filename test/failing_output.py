@@ -10,7 +10,8 @@ import signal
 import subprocess
 from pathlib import Path
 
-PROGRAM = os.environ["PROGRAM"]
+from program import PROGRAM, output_of, run
+
 LOST_OUTPUT = 3
 
 
@@ -20,9 +21,7 @@ def run_with_room(room, arguments, stdout):
     def limit_files():
         resource.setrlimit(resource.RLIMIT_FSIZE, (room, room))
 
-    return subprocess.run(
-        [PROGRAM, *arguments], stdout=stdout, stderr=subprocess.PIPE, preexec_fn=limit_files
-    )
+    return run(*arguments, stdout=stdout, preexec_fn=limit_files)
 
 
 def expect_lost_output(done):
@@ -65,11 +64,11 @@ for count in (3, 200_000):
     stops = "".join(f"Stop {i},52.{i % 100_000:05},13.40000\n" for i in range(count))
     text = f"label,latitude,longitude\n{stops}".encode()
     Path("stops.csv").write_bytes(text)
-    subprocess.run([PROGRAM, "pack", "stops.csv", "-o", "route.psr"], check=True)
+    output_of("pack", "stops.csv", "-o", "route.psr")
     packed = Path("route.psr").read_bytes()
     without_last_stop = text.rindex(b"\nStop") + 1
-    subprocess.run([PROGRAM, "pack", "stops.csv", "-p", "0", "-o", "coarse.psr"], check=True)
-    subprocess.run([PROGRAM, "diff", "coarse.psr", "route.psr", "-o", "fine.psu"], check=True)
+    output_of("pack", "stops.csv", "-p", "0", "-o", "coarse.psr")
+    output_of("diff", "coarse.psr", "route.psr", "-o", "fine.psu")
 
     for arguments, whole in (
         (["pack", "stops.csv"], packed),

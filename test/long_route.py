@@ -5,22 +5,12 @@ It also reads the packed files from README.md's description alone, as a handheld
 """
 import csv
 import io
-import os
 import random
-import subprocess
 from decimal import Decimal, getcontext
 
+from program import output_of, run
+
 getcontext().prec = 60
-
-
-def run(arguments, data):
-    return subprocess.run([os.environ["PROGRAM"], *arguments], input=data, capture_output=True)
-
-
-def output_of(arguments, data):
-    done = run(arguments, data)
-    assert done.returncode == 0, done.stderr
-    return done.stdout
 
 
 def read_packed(file):
@@ -63,8 +53,8 @@ def check(stops, places):
     writer = csv.writer(text)
     writer.writerow(["label", "latitude", "longitude"])
     writer.writerows((label, f"{north:f}", f"{east:f}") for label, north, east in stops)
-    packed = output_of(["pack", "-p", str(places)], text.getvalue().encode())
-    unpacked = output_of(["unpack"], packed)
+    packed = output_of("pack", "-p", str(places), input=text.getvalue().encode())
+    unpacked = output_of("unpack", input=packed)
 
     rows = list(csv.reader(io.StringIO(unpacked.decode())))[1:]
     returned = [(label, Decimal(north), Decimal(east)) for label, north, east in rows]
@@ -76,8 +66,8 @@ def check(stops, places):
         assert abs(back[2] - sent[2]) <= half_step, (sent, back)
 
     assert read_packed(packed) == returned
-    assert output_of(["pack", "-p", str(places)], unpacked) == packed
-    cut = run(["unpack"], packed[:-5])
+    assert output_of("pack", "-p", str(places), input=unpacked) == packed
+    cut = run("unpack", input=packed[:-5])
     assert (cut.returncode, cut.stdout) == (1, b"")
 
 

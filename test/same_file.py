@@ -5,17 +5,14 @@ A run never changes the file that it reads, however the two are spelled. It refu
 every pair also has to work when the output is another file.
 """
 import itertools
-import os
 import socket
-import subprocess
-import tempfile
 from pathlib import Path
 
-PROGRAM = os.environ["PROGRAM"]
-LIST = b"label,latitude,longitude\nDepot,52.52001,13.40495\n"
-PACKED = subprocess.run([PROGRAM, "pack"], input=LIST, capture_output=True, check=True).stdout
+from program import LIST, output_of, run_with_files
+
+PACKED = output_of("pack", input=LIST)
 Path("route.psr").write_bytes(PACKED)
-UPDATE = subprocess.check_output([PROGRAM, "diff", "route.psr", "route.psr"])
+UPDATE = output_of("diff", "route.psr", "route.psr")
 Path("same.psu").write_bytes(UPDATE)
 
 # These are pieces of a shell's command line, in which {} is the file's name.
@@ -25,19 +22,15 @@ OUTPUTS = ["-o {}", "-o ./{}", "-o {}.soft", ">> {}", "1<> {}", ">> {}.hard", "-
 OUTPUTS += ["-o /dev/stdout >> {}"]
 
 
-def run_with_files(arguments, data):
+def run_with_links(arguments, data):
     """Returns how a run ended, and what's then in `in`, which had `data`, and in `out`."""
-    with tempfile.TemporaryDirectory(dir=".") as folder:
-        files = Path(folder, "in"), Path(folder, "out")
-        for file, contents in zip(files, (data, b"")):
-            file.write_bytes(contents)
-            os.symlink(file.name, f"{file}.soft")
-            # Saving a file that has a hard link prints a warning, so make just those that are used.
-            if f"{file.name}.hard" in arguments:
-                os.link(file, f"{file}.hard")
-        line = f'"$PROGRAM" {arguments}'
-        done = subprocess.run(line, shell=True, cwd=folder, capture_output=True)
-        return done.returncode, done.stderr, *(file.read_bytes() for file in files)
+    links = {f"{name}.soft": f"ln -s {name}" for name in ("in", "out")}
+    links |= {f"{name}.hard": f"ln {name}" for name in ("in", "out")}
+
+    # Saving a file that has a hard link prints a warning, so make just the links that are used.
+    setup = "".join(f"{command} {link} && " for link, command in links.items() if link in arguments)
+    code, message, files = run_with_files(f"{setup}routepack {arguments}", {"in": data, "out": b""})
+    return code, message, files["in"], files["out"]
 
 
 failures = []
@@ -55,7 +48,7 @@ for command, sources, data, converted in (
     }
     for source, target, name in itertools.product(sources, OUTPUTS, outcomes):
         arguments = f"{command.format(source.format('in'))} {target.format(name)}"
-        outcome = run_with_files(arguments, data)
+        outcome = run_with_links(arguments, data)
         if outcome != outcomes[name]:
             failures.append(f"{arguments}: {outcome}")
 
@@ -65,5 +58,5 @@ assert not failures, "\n".join([*failures, f"{len(failures)} runs went wrong"])
 ours, theirs = socket.socketpair()
 ours.sendall(PACKED)
 ours.shutdown(socket.SHUT_WR)
-subprocess.run([PROGRAM, "unpack"], stdin=theirs, stdout=theirs, check=True)
+output_of("unpack", stdin=theirs, stdout=theirs)
 assert ours.recv(1000) == LIST

@@ -2,12 +2,11 @@
 """Runs the built program on a terminal, which packed bytes would garble."""
 import os
 import pty
-import subprocess
 import tty
 from pathlib import Path
 
-PROGRAM = os.environ["PROGRAM"]
-LIST = b"label,latitude,longitude\nDepot,52.52001,13.40495\n"
+from program import LIST, run_line
+
 BINARY_OUTPUTS = {
     "pack stops.csv": "a packed route",
     "diff route.psr route.psr": "an update",
@@ -20,8 +19,7 @@ def run_on_terminal(arguments):
     """Returns a run's exit code, its message, and what the terminal showed."""
     screen, terminal = pty.openpty()
     tty.setraw(terminal)
-    line = f'"$PROGRAM" {arguments}'
-    done = subprocess.run(line, shell=True, stdin=terminal, stdout=terminal, stderr=subprocess.PIPE)
+    done = run_line(f"routepack {arguments}", stdin=terminal, stdout=terminal)
     os.write(terminal, END)
     shown = b""
     while not shown.endswith(END):

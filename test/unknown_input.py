@@ -6,31 +6,18 @@ named. strace stands in for such a system.
 """
 import itertools
 import os
-import subprocess
 import sys
-import tempfile
 from pathlib import Path
 
-PROGRAM = os.environ["PROGRAM"]
+from program import LIST, output_of, run_line, run_with_files
+
 WITHOUT_LINKS = "strace -o /dev/null -e inject=readlinkat:error=ENOENT"
-LIST = b"label,latitude,longitude\nDepot,52.52001,13.40495\n"
-PACKED = subprocess.run([PROGRAM, "pack"], input=LIST, capture_output=True, check=True).stdout
+PACKED = output_of("pack", input=LIST)
 REFUSAL = b"routepack: can't tell whether the output would replace the input, so name the input file\n"
 
-if subprocess.run(f"{WITHOUT_LINKS} true", shell=True, capture_output=True).returncode != 0:
+if run_line(f"{WITHOUT_LINKS} true").returncode != 0:
     Path(os.environ["SKIP_FILE"]).write_text("strace can't run here")
     sys.exit()
-
-
-def run_with_files(line, files):
-    """Returns how a shell's line ended, and the files in its folder, which had `files`."""
-    with tempfile.TemporaryDirectory(dir=".") as folder:
-        for name, contents in files.items():
-            Path(folder, name).write_bytes(contents)
-        line = line.replace("routepack", f'{WITHOUT_LINKS} "$PROGRAM"')
-        done = subprocess.run(line, shell=True, cwd=folder, capture_output=True)
-        return done.returncode, done.stderr, {file.name: file.read_bytes() for file in Path(folder).iterdir()}
-
 
 # These are shell lines, in which {} is the command and its output.
 UNNAMED_INPUTS = ["routepack {} < in", "routepack {} - < in", "routepack {} <> in", "cat in | routepack {}"]
@@ -58,7 +45,7 @@ for command, data, converted in (("pack", LIST, PACKED), ("unpack", PACKED, LIST
     runs[f"routepack {command} in -o old"] = 0, b"", before | {"old": converted}
     runs[f"routepack {command} in -o in"] = 2, b"routepack: the output would replace the input\n", before
     for line, expected in runs.items():
-        outcome = run_with_files(line, before)
+        outcome = run_with_files(line.replace("routepack", f"{WITHOUT_LINKS} routepack"), before)
         if outcome != expected:
             failures.append(f"{line}: {outcome}")
 

@@ -3,28 +3,23 @@
 
 It also applies the updates from README.md's description alone, as a handheld would.
 """
-import os
 import random
-import subprocess
-import time
 from pathlib import Path
 
-PROGRAM = os.environ["PROGRAM"]
+from program import output_of
+
 MAX_SECONDS = 10
 rng = random.Random(1)
 
 
-def output_of(*arguments, data=None):
-    start = time.monotonic()
-    done = subprocess.run([PROGRAM, *arguments], input=data, capture_output=True)
-    assert (done.returncode, done.stderr) == (0, b""), (arguments, done.stderr)
-    assert time.monotonic() - start < MAX_SECONDS, arguments
-    return done.stdout
+def quick_output_of(*arguments, **options):
+    return output_of(*arguments, timeout=MAX_SECONDS, **options)
 
 
 def pack(stops, places=5):
     rows = "".join(f"{label},{north:.5f},{east:.5f}\n" for label, north, east in stops)
-    return output_of("pack", "-p", str(places), data=f"label,latitude,longitude\n{rows}".encode())
+    text = f"label,latitude,longitude\n{rows}"
+    return quick_output_of("pack", "-p", str(places), input=text.encode())
 
 
 class Reader:
@@ -88,12 +83,12 @@ def check(old, new, max_size=None):
     """Returns the update between two packed files."""
     Path("old.psr").write_bytes(old)
     Path("new.psr").write_bytes(new)
-    update = output_of("diff", "old.psr", "new.psr")
-    assert update == output_of("diff", "old.psr", "new.psr")
+    update = quick_output_of("diff", "old.psr", "new.psr")
+    assert update == quick_output_of("diff", "old.psr", "new.psr")
     assert len(update) <= len(new) + 40, (len(update), len(new))
     assert max_size is None or len(update) <= max_size, (len(update), max_size)
     Path("update.psu").write_bytes(update)
-    assert output_of("apply", "old.psr", "update.psu") == new
+    assert quick_output_of("apply", "old.psr", "update.psu") == new
     if len(old) + len(new) < 20_000:
         check_layout(old, update, new)
     return update
@@ -172,4 +167,4 @@ for name in names:
     earlier, latest = latest, pack(stops)
     Path(name).write_bytes(check(earlier, latest))
 Path("morning.psr").write_bytes(morning)
-assert output_of("apply", "morning.psr", *names) == latest
+assert quick_output_of("apply", "morning.psr", *names) == latest
