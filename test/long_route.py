@@ -8,44 +8,17 @@ import io
 import random
 from decimal import Decimal, getcontext
 
+from layouts import ROUTE_MARK, body_of, route_of
 from program import output_of, run
 
 getcontext().prec = 60
 
 
 def read_packed(file):
-    """Returns a file's stops. It leaves the checksum to the tests of the envelope."""
-    at = 4
-
-    def varint():
-        nonlocal at
-        number = shift = 0
-        while True:
-            byte = file[at]
-            at += 1
-            number |= (byte & 127) << shift
-            shift += 7
-            if byte < 128:
-                return number
-
-    def change():
-        number = varint()
-        return -(number + 1) // 2 if number % 2 else number // 2
-
-    assert file[:4] == b"PSR\x01"
-    end = varint() + at
-    assert end + 4 == len(file)
-    step = Decimal(10) ** -file[at]
-    at += 1
-    stops, latitude, longitude = [], 0, 0
-    while at < end:
-        size = varint()
-        label = file[at : at + size].decode()
-        at += size
-        latitude += change()
-        longitude += change()
-        stops.append((label, latitude * step, longitude * step))
-    return stops
+    """Returns a file's stops, in degrees."""
+    places, stops = route_of(body_of(file, ROUTE_MARK))
+    step = Decimal(10) ** -places
+    return [(label, north * step, east * step) for label, north, east in stops]
 
 
 def check(stops, places):

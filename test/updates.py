@@ -6,6 +6,7 @@ It also applies the updates from README.md's description alone, as a handheld wo
 import random
 from pathlib import Path
 
+from layouts import ROUTE_MARK, UPDATE_MARK, Reader, body_of, route_of
 from program import output_of
 
 MAX_SECONDS = 10
@@ -22,42 +23,6 @@ def pack(stops, places=5):
     return quick_output_of("pack", "-p", str(places), input=text.encode())
 
 
-class Reader:
-    def __init__(self, data):
-        self.data, self.at = data, 0
-
-    def has_more(self):
-        return self.at < len(self.data)
-
-    def take(self, size):
-        self.at += size
-        return self.data[self.at - size : self.at]
-
-    def varint(self):
-        byte = self.take(1)[0]
-        return byte if byte < 128 else byte - 128 + 128 * self.varint()
-
-    def change(self):
-        number = self.varint()
-        return -(number + 1) // 2 if number % 2 else number // 2
-
-
-def body_of(file, mark):
-    assert file[:4] == mark
-    reader = Reader(file[4:])
-    return reader.take(reader.varint())
-
-
-def route_of(body):
-    reader, stops, north, east = Reader(body[1:]), [], 0, 0
-    while reader.has_more():
-        label = reader.take(reader.varint())
-        north += reader.change()
-        east += reader.change()
-        stops.append((label, north, east))
-    return body[0], stops
-
-
 def crc64(data):
     register = 2**64 - 1
     for byte in data:
@@ -68,12 +33,12 @@ def crc64(data):
 
 
 def check_layout(old, update, new):
-    old, new = body_of(old, b"PSR\x01"), body_of(new, b"PSR\x01")
-    reader = Reader(body_of(update, b"PSU\x01"))
+    old, new = body_of(old, ROUTE_MARK), body_of(new, ROUTE_MARK)
+    reader = Reader(body_of(update, UPDATE_MARK))
     assert (reader.take(8), reader.take(8)) == (crc64(old), crc64(new))
     places, added = route_of(reader.take(reader.varint()))
     line, stops = route_of(old)[1] + added, []
-    while reader.has_more():
+    while reader.remaining():
         start = reader.varint()
         stops += line[start : start + reader.varint()]
     assert (places, stops) == route_of(new)
