@@ -28,7 +28,6 @@
 - A label may be empty or repeated.
 - The name after `--label` is blank if it has only spaces, including Unicode's. If `--label` is
   repeated, the last one counts.
-- A column's name counts as a valid longitude even if it has spaces around it.
 
 ### Which mistake in a list is reported
 - A refused list is reported by the line number of its first mistake. Text that isn't UTF-8 is

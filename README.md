@@ -1,10 +1,26 @@
 # routepack
 
-Packs a delivery route into a small binary file for a slow link, and turns that file back into text.
-Every stop comes back within half a precision step of its true position, and a file that's cut short
-or damaged is refused. When a route changes, a small update can be sent in its place.
+routepack is a command for dispatchers who send delivery routes to drivers' handhelds over a slow
+link. It packs a CSV list of stops into a small binary file, and turns that file back into a list.
+When a route changes, it can make a small update to send in place of the whole route.
 
-Build it with `stet build -o routepack`. Then:
+These are its main guarantees:
+- Every stop comes back in order, with its label, and within half a precision step of its true
+  position, however long the route is. A list with a row that can't be read is refused whole.
+- Unpacking a file and packing it again at the same precision gives the same bytes.
+- Applying an update to the route that it was made from gives exactly the new packed file.
+- A packed file or an update that's cut short or damaged is refused, and so is an update for another
+  route. The program never gives a part of a route.
+- A file that's named with `-o` is replaced whole or not at all.
+
+The first three are proved. The fourth is proved for any cut and for any one changed byte. Wider
+damage and another route are left to checksums, which very rarely miss. The fifth is only tested.
+[What's proved](#whats-proved) and [What's only tested](#whats-only-tested) have the detail, and
+[Limits](#limits) says what the program can't catch.
+
+## Packing a route
+Build the program with `stet build -o routepack`. The examples on this page then run in order, in the
+same folder. This one packs a list of two stops, unpacks it, and tries a file that's cut short.
 
     $ cat > stops.csv <<END
     label,latitude,longitude
@@ -23,10 +39,12 @@ Build it with `stet build -o routepack`. Then:
 default is 5, whose step of 0.00001° is about a meter. `pack` and `unpack` read standard input if no
 file is named. Every command writes to standard output if there's no `-o`.
 
-The exit code is 0 for success, 1 if a list, a packed file or an update was refused, 2 for a wrong
-command line or an input that can't be read, and 3 if the output couldn't be written. It's also 2 if
-the output is an input's own file, or might be (see Limits), or if `pack`, `diff` or `apply` would
-print to a terminal.
+| Exit code | Meaning |
+|-|-|
+| 0 | The command succeeded. |
+| 1 | A list, a packed file or an update was refused. |
+| 2 | The command line is wrong, or an input can't be read. It's also 2 if the output is an input's own file, or might be (see Limits), or if `pack`, `diff` or `apply` would print to a terminal. |
+| 3 | The output couldn't be written. |
 
 ## Exports
 `pack` finds its three columns by name, in any order, and leaves the others out. So an order system's
@@ -54,16 +72,41 @@ export can be packed as it comes:
 A header that lacks one of the three, or has it twice, is refused. NAME can't be blank or one of the
 five names for a coordinate, and only `pack` takes `--label`.
 
+### Columns that are left out
+These columns aren't packed, but they're still checked, because a faulty export can hide stops in
+them. A list that breaks one of these rules is refused whole.
+
+- Their names may be empty or repeated. Like the rest of the list, their cells have to be UTF-8 and
+  well-formed CSV, and every row needs all of them.
+- A cell or a name can't have a line break (CR or LF), even if it's a real note that's properly quoted.
+  Nothing tells such a note from two stray quotes that have swallowed the stops between them. Put the
+  note on one line, or export without its column.
+- A cell or a name can't have a zero byte, which a broken download can leave in place of some stops.
+  Any other text is allowed, including tabs and other control characters.
+- If no row follows the header, a name can't be a valid longitude, such as `53.8` or `12`, with or
+  without spaces around it. That's how an export reads once it has lost its line breaks. So an export
+  with such a name can't be packed on a day with no orders. A name such as `2027` is always fine, and
+  `12` is fine when rows follow.
+
 ## Updates
 `diff OLD NEW` makes an update from two packed files. `apply ROUTE UPDATE...` applies updates in the
-order given, and writes the new packed file, byte for byte. Their inputs must be named files.
+order given, and writes the new packed file, byte for byte. Their inputs must be named files. This
+example adds a stop to the first example's route, and later cancels another.
 
-    $ ./routepack diff morning.psr noon.psr -o 1.psu
+    $ cp stops.csv noon.csv
+    $ echo 'Pharmacy,52.5211,13.4102' >> noon.csv
+    $ ./routepack pack noon.csv -o noon.psr
+    $ grep -v Bakery noon.csv | ./routepack pack -o evening.psr
+    $ ./routepack diff route.psr noon.psr -o 1.psu
     $ ./routepack diff noon.psr evening.psr -o 2.psu
-    $ ./routepack apply morning.psr 1.psu 2.psu -o now.psr
-    $ ./routepack apply morning.psr 2.psu -o now.psr
+    $ ./routepack apply route.psr 1.psu 2.psu -o now.psr
+    $ ./routepack unpack now.psr
+    label,latitude,longitude
+    Depot,52.52001,13.40495
+    Pharmacy,52.52110,13.41020
+    $ ./routepack apply route.psr 2.psu -o now.psr
     routepack: "2.psu": the file was refused: it was made from another route
-    $ ./routepack apply morning.psr 1.psu 1.psu -o now.psr
+    $ ./routepack apply route.psr 1.psu 1.psu -o now.psr
     routepack: "1.psu": the file was refused: it was already applied
 
 One refused update refuses the whole run, and nothing is written.
@@ -75,28 +118,30 @@ ends, it takes at most:
   is adding a stop, editing one, or dropping or moving a run of neighboring stops.
 - 40 bytes, plus 4 for each stop, for the same stops in a new order.
 
-**The odds.** An update knows its route by a 64-bit fingerprint of the precision and all the stops.
-An unrelated route has about one chance in 18 billion billion (2^64) of passing for it. A near copy
-can have more: with two labels swapped in a packed file of over 32 KB, it's roughly one in four billion
-(2^32), and far more at certain distances (REVIEWS.md, bug 1). Random damage has about one chance in
-four billion of getting past a checksum. A difference of one byte is always noticed, by either.
+### The odds of a wrong route
+An update knows its route by a 64-bit fingerprint, which is a CRC of the precision and all the stops.
+A route that has the same fingerprint passes for it, and the update can then give a wrong route with
+no warning.
+
+- An unrelated route has about one chance in 18 billion billion (2^64) of passing.
+- A near copy can have a better chance. With two labels swapped in a packed file of over 32 KB, which
+  is about 1,000 addresses, it's estimated at one in four billion (2^32).
+- That chance is far higher at certain distances. With the two labels exactly 32,767 bytes apart in the
+  packed file, 10 of 2,000,000 random pairs of order numbers passed, which is one in 200,000.
+
+Random damage to a packed file or an update has about one chance in four billion of getting past its
+checksum. A difference of one byte is always noticed, by the fingerprint and by the checksum.
 
 ## Limits
 - A list that's cut short is still packed if it reads as a list, since it has no checksum and needn't
   end in a line break. Cut inside its last number, `Quay,-33.85678,151.2153` is packed as longitude
   15, and any later stops are lost.
-- A cell that isn't packed can't have a line break (CR or LF), even in the header, and even if it's a
-  real note that's properly quoted. Nothing tells that from two stray quotes that have swallowed the
-  stops between them. Put such a note on one line, or export without its column.
 - Two mistakes in one line can cancel out. If stray quotes join two of its cells, and an unquoted comma
   splits another, it has the right number of cells, and is read as it stands. Under the header
   `label,lat,lng,notes,driver`, the line `Flat 4,5,53.8,-1.5,"Ring,Al"` is packed at latitude 5, even
   if its label was meant to be `Flat 4,5`.
-- A header with no row after it is refused if a column that isn't packed has a name that would be a
-  valid longitude, such as `53.8` or `12`, since that's how an export reads once it has lost its line
-  breaks. So such an export can't be packed on a day with no orders. A name such as `2027` is fine,
-  and so is any name when rows follow. An export that has lost only some of its line breaks is refused
-  only if that leaves a row with a mistake, such as a wrong number of cells.
+- An export that has lost only some of its line breaks is refused only if that leaves a row with a
+  mistake, such as a wrong number of cells.
 - `cat stops.csv | routepack pack -o stops.csv` replaces the list, since a pipe doesn't say where its
   bytes came from.
 - Some systems won't let the program find out what its standard input is, as when it can't read
@@ -116,17 +161,16 @@ four billion of getting past a checksum. A difference of one byte is always noti
   the checksum out again. An update that's forged that way can also ask for any amount of memory.
 
 ## The text layout
-It's CSV in UTF-8. A header comes first, and then a row for each stop, with as many cells as the
-header. `unpack` always writes the header `label,latitude,longitude`, which makes a *plain* list.
+A list is CSV in UTF-8. A header comes first, and then a row for each stop, with as many cells as the
+header. A header alone is a route with no stops, and an empty input is refused. `unpack` always writes
+the header `label,latitude,longitude`, which makes a *plain* list. For other headers, see
+[Exports](#exports).
 
 - A label is any text without ASCII control characters, such as a tab, CR or LF. Quote it if it has
-  a comma or a quote, and double each quote inside it.
+  a comma or a quote, and double each quote inside it. Its spaces are kept.
 - A coordinate is plain decimal degrees, such as `13` or `-33.8568`, with as many places as you like
   and no exponent. A point needs a digit on each side, so `.5` is refused. Latitudes are from -90 to
   90, and longitudes from -180 to 180.
-- Any other column's name may be empty or repeated. That name and the column's cells may hold any text
-  without a CR, an LF or a zero byte, which a broken download can leave. Tabs and other control
-  characters are allowed.
 
 ## The layout of a packed file
 | Field | Bytes | |
@@ -159,38 +203,38 @@ then the added ones, and take each run from that line in turn. Coordinates are c
 of steps, so nothing is rounded again. The result has to have the new fingerprint.
 
 ## What's proved
-A *row* here is a row as CSV reads it, which may cover several lines.
+`stet prove` checks these for every input. A *row* here is a row as CSV reads it, which may cover
+several lines.
 
-The whole trip (src/trip.stet):
+### The whole trip (src/trip.stet)
 - From list to packed file to list, every row comes back in its place, with its label, and within
   half a step of what it said, however long the route is.
 - Unpacking any accepted file, and packing that list at the file's precision, gives the same bytes.
 - An export that's accepted packs to the same bytes as a plain list of its labels and coordinates.
-- In a list that's accepted, no cell of any row or column has a zero byte, or a line break between two
-  pieces of text. So neither stray quotes nor a block of zeros can have joined two lines' text. That's
-  for any `--label` without a control character inside it.
 
-Lists:
+### Lists (src/stop_list.stet)
 - A list is accepted if all of these hold, and is otherwise refused whole:
   - It's CSV in UTF-8, and its header has each of the three columns once.
   - Every later row has as many cells as the header, and a valid label, latitude and longitude, as
     under "The text layout".
-  - No cell that's left out has a CR, an LF or a zero byte, even in the header.
-  - If no row follows the header, no column that's left out has a valid longitude for its name.
+  - Its other columns keep the rules under "Columns that are left out".
+- In a list that's accepted, no cell of any row or column has a zero byte, or a line break between two
+  pieces of text. So neither stray quotes nor a block of zeros can have joined two lines' text. That's
+  for any `--label` without a control character inside it.
 - No column is used for two of the three. A plain list of valid rows is always accepted, with no need
   for `--label`.
 - Each row becomes one stop, in order, with its own label. Its coordinates are rounded to the nearest
   step, and a tie goes away from zero.
 - `unpack` writes a plain list, with a row for each stop and no more rounding.
 
-Packed files:
+### Packed files (src/packed.stet)
 - A rounded route of any length comes back from its packed file exactly, with its labels and order.
 - A packed file is refused if it's cut anywhere, has bytes added at its end, or has any one byte
   changed.
 - Each stop is stored as its change from the one before, and a smaller change in a coordinate never
   takes more bytes than a larger one. A hop from longitude 179 to -179 counts as a change of 358.
 
-Updates (src/update.stet):
+### Updates (src/update.stet)
 - For any two packed files, applying their update to the old one gives the bytes of the new one. Any
   number of updates, each made from the route before, lead to exactly the last route.
 - `apply` gives a route only if every update was whole and was applied, in order.
@@ -202,7 +246,7 @@ Updates (src/update.stet):
 - An update is at most 40 bytes larger than the new file. For a new order of up to 10,000 stops, it's
   at most 40 bytes, plus 4 for each stop.
 
-The commands:
+### The commands (src/main.stet)
 - None writes its output unless all of its input was accepted. It then writes once, to where the
   command line said. The output is the input's whole route, at the precision and with the label's
   column that were asked for, or the update from OLD to NEW, or ROUTE with each named update applied
@@ -212,37 +256,41 @@ The commands:
   inputs are never turned down once they've all been read.
 - Exit code 2 is given only for a wrong command line, an input that can't be read, or an output that
   was found to be an input or a terminal, or to be an existing file while the input was unknown.
-- Standard input is accepted, when `-o` was found to name an existing file, only if it was found to be
-  something else. Looking the two up is only tested.
+- No input is read until the check against overwriting it has passed. If `-o` was found to name an
+  existing file, standard input passes only if it was found to be something else. Looking the two up,
+  and the rest of that check, are only tested.
 - No input can make the code that reads or writes any of the layouts panic, or the code that makes
   or applies an update.
 
-## Where the proofs stop
-- They rely on Stet's libraries, and take the `csv` library's definition of a text's rows and cells.
+### Where the proofs stop
+- The proofs rely on Stet's libraries, and take the `csv` library's definition of a text's rows and cells.
 - They begin with the options that `cli` parsed and the bytes that `io` read, and end with the bytes
   that `io` is given to print. For `-o`, they show that the save is asked for and that its failure is
   reported. That the file then holds the output is only tested.
 - They assume that memory doesn't run out.
 
 ## What's only tested
-- That a valid command line is accepted, what its options are called, their defaults, and which names
-  `--label` refuses.
-- That an export with stops is refused once it has lost all its line breaks.
-- That a plain list packs to the bytes that it did before columns were found by name.
-- Telling whether the output is an input's own file or a terminal, even by a link or a redirect. A
-  system that can't read links is imitated with strace, and that script is skipped without it.
-- That an output file is replaced whole or not at all, even after a kill, a power cut or a failing
-  disk. A run that fails leaves the old file, unless the disk fails just after it was replaced. The
-  message then says that the file has the new output.
-- That output which fails partway, as on a full disk, is noticed and gives exit code 3. If the reader
-  of standard output leaves early, SIGPIPE ends the tool, which a shell reports as 141.
-- Wider damage, such as bursts and lost bytes. Random damage has about one chance in four billion of
-  getting past the checksum.
-- The limit of 20 bytes for each change, and the speed. `diff` and `apply` each take under a second on
-  250,000 stops, even if they're shuffled or all alike.
-- That a route which differs in a label, a step, its order or its precision is told apart.
-- How many places are written, and the messages, with their line numbers, columns, file names and
-  kinds of file.
+`stet test --scripts` checks these on chosen and generated inputs.
+
+- A valid command line is accepted, the options have the names and defaults given above, and `--label`
+  refuses the names that it should.
+- An export with stops is refused once it has lost all its line breaks.
+- Two sample lists pack to fixed bytes, so that a change in the packing is noticed.
+- The program can tell whether the output is an input's own file or a terminal, even by a link or a
+  redirect. A system that can't read links is imitated with strace, and that script is skipped without
+  it.
+- An output file is replaced whole or not at all, even after a kill, a power cut or a failing disk. A
+  run that fails leaves the old file, unless the disk fails just after it was replaced. The message
+  then says that the file has the new output.
+- Output that fails partway, as on a full disk, is noticed and gives exit code 3. If the reader of
+  standard output leaves early, SIGPIPE ends the tool, which a shell reports as 141.
+- A file with wider damage, such as a burst or lost bytes, is refused.
+- An update keeps to the limit of 20 bytes for each change.
+- `diff` and `apply` each take under a second on 250,000 stops, even if they're shuffled or all alike.
+  The test allows ten seconds.
+- A route that differs in a label, a step, its order or its precision is told apart.
+- `unpack` writes as many decimal places as the precision, and messages give the right line numbers,
+  columns, file names and kinds of file.
 
 The built program is also checked against exact arithmetic in Python, at every precision and on up to
 250,000 stops. Its updates are applied there too, from the layout above. Exports of up to 250,000
